@@ -1,0 +1,21 @@
+# Notes
+
+## Open questions about the spec
+1. **Does the space inside a postcode count?** The spec leaves it to the builder. Here it does,
+   because without it `E1 1AA` would begin with `E11` and go down another district's chute. The
+   price is that `E11AA` isn't the same code as `E1 1AA`, so both files have to space codes alike.
+2. **Where does a code go if its longest prefix is in conflict?** Here, nowhere: it's shown as a
+   conflict. Picking one rule would depend on their order, and a shorter prefix mustn't win.
+3. **Does an invalid rule conflict with a valid one that has the same prefix?** Here it doesn't. It's
+   reported as invalid, and the valid one routes the code.
+4. **Do rules that tie "never win"?** Here, rules that share a code's longest valid prefix all count
+   as winning it, whether they agree or conflict. So nobody is told to delete a rule that's needed.
+
+## Rules that must always hold
+1. A code goes by the longest valid prefix that it begins with, whatever order the rules are in.
+2. A rule that names an unknown chute is reported, and never routes a parcel.
+3. Equal prefixes that disagree are reported, and neither is quietly picked.
+4. The codes listed as having no rule, and the rules listed as never winning, are exactly those.
+5. Every overflow loop is shown, even if no chute is full, and nothing else is called a loop.
+6. A parcel lands in the first chute with room along its overflow chain, and never in a full one.
+7. A plan is never called fine while a served code has nowhere to land.
