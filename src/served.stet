@@ -1,0 +1,28 @@
+// Reads the list of postcodes that the depot serves, which has one on each line.
+import ./postcode { Code }
+import ./source { Mistake, Mistakes }
+
+const bad_code = "a postcode can only have the letters A to Z, digits, hyphens and spaces"
+
+// Returns each code once, in the order that they first appear.
+pub fn parse(file: Str) -> List<Code> {
+  var codes = Set<Code>(), mistakes = List<Mistake>()
+  for line in source.lines(file) {
+    match postcode.parse(line.text) {
+      some(code) => codes.add(code)
+      none => mistakes.push(Mistake { line: line.number, message: bad_code })
+    }
+  }
+
+  if not mistakes.is_empty() { fail Mistakes { all: mistakes } }
+  codes.keys()
+}
+
+expect parse("").is_empty()
+expect parse("# served\nn1 9gu\nE1 6AN\n\nN1  9GU\n") == ["N1 9GU", "E1 6AN"]
+
+test "every bad line is reported" {
+  expect parse("E1?\nE2\nE3,E4") fails Mistakes {
+    all: [Mistake { line: 1, message: bad_code }, Mistake { line: 3, message: bad_code }],
+  }
+}
