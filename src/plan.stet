@@ -1,0 +1,79 @@
+// A sort plan, and the parser for its file:
+//
+//     chute North overflow Spare
+//     chute Spare
+//     rule N1 -> North
+//
+// A plan may name chutes that it doesn't declare. Reporting that is the checker's job.
+import unicode
+import ./postcode { Code }
+import ./source { Mistake, Mistakes }
+
+pub data Rule { line: Int, prefix: Code, chute: Text }
+pub data Chute { line: Int, overflow: Text? }
+pub type Chutes = Map<Text, Chute>
+pub data Plan { chutes: Chutes, rules: List<Rule> }
+
+table Malformed | message: Str {
+  keyword       | "a line has to begin with chute, rule or #"
+  chute         | "expected chute NAME, or chute NAME overflow NAME"
+  rule          | "expected rule PREFIX -> CHUTE"
+  name          | "a chute's name can't have a comma or a control character"
+  prefix        | "expected a prefix of the letters A to Z, digits, hyphens and spaces"
+}
+
+type Statement = chute(name: Text, overflow: Text?) | rule(prefix: Code, chute: Text)
+
+// Commas are kept for separating names on the command line.
+fn parse_name(word: Str) -> Text {
+  if word.chars.any(c => c == ',' or c.is_unsafe_to_print()) { fail Malformed.name }
+  word
+}
+
+fn parse_chute(text: Str) -> Statement {
+  match unicode.words(text) {
+    [name] => :chute(parse_name(name), none)
+    [name, keyword, overflow] if keyword.lower_ascii() == "overflow" =>
+      :chute(parse_name(name), parse_name(overflow))
+    else => fail Malformed.chute
+  }
+}
+
+fn parse_rule(text: Str) -> Statement {
+  (written, some(target)) = text.cut_text("->") else fail Malformed.rule
+  [chute] = unicode.words(target) else fail Malformed.rule
+  prefix = postcode.parse_prefix(written) else fail Malformed.prefix
+  :rule(prefix, parse_name(chute))
+}
+
+fn parse_statement(text: Str) -> Statement {
+  (keyword, rest) = unicode.split_prefix_where(text, c => not c.is_space())
+  match keyword.lower_ascii() {
+    "chute" => parse_chute(rest)
+    "rule" => parse_rule(rest)
+    else => fail Malformed.keyword
+  }
+}
+
+pub fn parse(file: Str) -> Plan {
+  var plan = Plan { chutes: Map(), rules: [] }, mistakes = List<Mistake>()
+  for line in source.lines(file) {
+    statement = parse_statement(line.text) catch e {
+      mistakes.push(Mistake { line: line.number, message: e.message })
+      continue
+    }
+
+    match statement {
+      :rule(prefix, chute) => plan.rules.push(Rule { line: line.number, prefix, chute })
+      :chute(name, overflow) => if plan.chutes.get(name) is some(first) {
+        message = "chute {name} is already declared on line {first.line}"
+        mistakes.push(Mistake { line: line.number, message })
+      } else {
+        plan.chutes[name] = Chute { line: line.number, overflow }
+      }
+    }
+  }
+
+  if not mistakes.is_empty() { fail Mistakes { all: mistakes } }
+  plan
+}

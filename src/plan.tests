@@ -1,0 +1,46 @@
+test "a plan's lines can come in any order" {
+  plan = parse("""
+    # The early shift
+    rule sw1a  1 -> Süd
+    CHUTE Süd Overflow Bay#2
+    chute Bay#2
+    Rule "e1 "->Nowhere
+    """)
+
+  expect plan.chutes == Map.of_pairs([
+    ("Süd", Chute { line: 3, overflow: "Bay#2" }),
+    ("Bay#2", Chute { line: 4, overflow: none }),
+  ])
+
+  expect plan.rules == [
+    Rule { line: 2, prefix: "SW1A 1", chute: "Süd" },
+    Rule { line: 5, prefix: "E1 ", chute: "Nowhere" },
+  ]
+}
+
+test "malformed lines are refused" {
+  expect parse_statement(each("E1 -> A", "chutes A", "ruleE1 -> A")) fails :keyword
+  expect parse_statement(
+    each("chute", "chute A B", "chute A overflow", "chute A to B")
+  ) fails :chute
+  expect parse_statement(each("rule", "rule E1 A", "rule E1 ->", "rule E1 -> A # city")) fails :rule
+  expect parse_statement(each("chute A,B", "chute A overflow B,C", "rule E1 -> \u{1b}")) fails :name
+  expect parse_statement(each("rule -> A", "rule E* -> A", "rule \"E1 -> A")) fails :prefix
+}
+
+test "every mistake is reported, and declaring a chute twice is one" {
+  expect parse("chute A\nrule\nchute A overflow B") fails Mistakes {
+    all: [
+      Mistake { line: 2, message: "expected rule PREFIX -> CHUTE" },
+      Mistake { line: 3, message: "chute A is already declared on line 1" },
+    ],
+  }
+}
+
+test "a damaged line is read or refused, and never dropped" (position: u8, damage: Char) {
+  var chars = "chute A overflow B\nchute B\nrule \"E1 \" -> A\nrule N -> B".char_list()
+  chars[Int(position) % chars.size] = damage
+  file = chars.map(c => "{c}").join("")
+  plan = parse(file) catch _ { return }
+  expect plan.chutes.size + plan.rules.size == source.lines(file).size
+}
