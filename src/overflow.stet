@@ -59,3 +59,79 @@ pub fn follow(chutes: Chutes, full: Set<Text>, start: Str) -> Journey {
     at = chute.overflow else return Journey { passed: passed.keys(), end: :no_overflow }
   }
 }
+
+// Chutes that each overflow to the next, while the last overflows to the first.
+pub type Loop = List<Text>
+
+pub spec fn is_loop(chutes: Chutes, names: [Text]) -> Bool {
+  names.size > 0
+    and is_chain(chutes, names)
+    and overflows_to(chutes, names[names.size - 1], names[0])
+}
+
+// Whether a parcel could ride these chutes forever, since each overflows to one of them.
+pub spec fn is_trap(chutes: Chutes, names: Set<Text>) -> Bool {
+  every name in names {
+    chutes.get(name) is some(chute) and chute.overflow is some(next) and names.has(next)
+  }
+}
+
+// Whether one of the loops goes through one of these chutes.
+pub spec fn reaches(loops: [Loop], names: Set<Text>) -> Bool {
+  any found in loops {
+    any name in found { names.has(name) }
+  }
+}
+
+// Walks from `start` to the end of its chain or to a chute that's been seen, and adds the chutes on
+// the way to `seen`. Returns the loop if the walk ran into itself.
+fn explore(chutes: Chutes, edit seen: Set<Text>, start: Str) -> Loop? {
+  claim if result is some(found) { is_loop(chutes, found) }
+  claim seen.has(start)
+  claim every name in old seen { seen.has(name) }
+  claim every trap: Set<Text> {
+    if is_trap(chutes, trap) and any name in seen { trap.has(name) } {
+      (any name in old seen { trap.has(name) })
+        or (result is some(found) and any name in found { trap.has(name) })
+    }
+  }
+
+  var path = List<Text>(), at: Text = start
+  while not seen.has(at) {
+    invariant is_chain(chutes, path) and comes_next(chutes, start, path, at)
+    invariant every name: Text { seen.has(name) == ((old seen).has(name) or path.has(name)) }
+    invariant path.size == 0 or path[0] == start
+    invariant every trap: Set<Text> {
+      if is_trap(chutes, trap) and any name in path { trap.has(name) } { trap.has(at) }
+    }
+
+    seen.add(at)
+    path.push(at)
+    at = try (try chutes.get(at)).overflow
+  }
+
+  path.split_off(try path.find(at))
+}
+
+// Finds each loop once, whichever chutes are full.
+pub fn find_loops(chutes: Chutes) -> List<Loop> {
+  claim every found in result { is_loop(chutes, found) }
+
+  // Wherever parcels could ride forever, a loop is shown.
+  claim every trap: Set<Text> {
+    if not trap.is_empty() and is_trap(chutes, trap) { reaches(result, trap) }
+  }
+
+  var loops = List<Loop>(), seen = Set<Text>()
+  for start, _ in chutes {
+    invariant every found in loops { is_loop(chutes, found) }
+    invariant every name, _ in chutes { _rest.has(name) or seen.has(name) }
+    invariant every trap: Set<Text> {
+      if is_trap(chutes, trap) and any name in seen { trap.has(name) } { reaches(loops, trap) }
+    }
+
+    if explore(chutes, edit seen, start) is some(found) { loops.push(found) }
+  }
+
+  loops
+}

@@ -21,3 +21,34 @@ test "a parcel may have nowhere to land" {
   expect journey(["A overflow B", "B overflow C", "C overflow B"], ["A", "B", "C"])
     == Journey { passed: ["A", "B", "C"], end: :circles("B") }
 }
+
+fn loops_in(entries: [Str]) -> List<Text> {
+  find_loops(chutes_of(entries)).map(found => found.join(" "))
+}
+
+expect loops_in(["A overflow A"]) == ["A"]
+
+test "chains that merge or end aren't loops" {
+  expect loops_in(["A overflow C", "B overflow C", "C", "D overflow X", "E overflow X"]).is_empty()
+}
+
+test "each loop is found once, without the chutes that lead into it" {
+  entries = ["In overflow A", "A overflow B", "B overflow A", "Late overflow B", "C overflow C"]
+  expect loops_in(entries) == ["A B", "C"]
+}
+
+test "in every plan of four chutes, the loops have just the chutes that lead back to themselves" {
+  // Chute 4 has no overflow, and chute 5 is unknown.
+  next = [each(0..6), each(0..6), each(0..6), each(0..6)]
+  var chutes = chutes_of(["4"]), expected = List<Text>()
+  for start in 0..4 {
+    chutes["{start}"] = plan.Chute { line: 1, overflow: "{next[start]}" }
+    var at = start
+    for _ in 0..4 {
+      at = next.get(at) else break
+      if at == start { expected.push_unique("{start}") }
+    }
+  }
+
+  expect find_loops(chutes).flat_map(found => copy found).sorted() == expected
+}
