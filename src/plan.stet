@@ -14,6 +14,8 @@ pub data Chute { line: Int, overflow: Text? }
 pub type Chutes = Map<Text, Chute>
 pub data Plan { chutes: Chutes, rules: List<Rule> }
 
+pub fn Plan.is_valid(self, rule: Rule) -> Bool { @chutes.has(rule.chute) }
+
 table Malformed | message: Str {
   keyword       | "a line has to begin with chute, rule or #"
   chute         | "expected chute NAME, or chute NAME overflow NAME"

@@ -13,6 +13,19 @@ pub spec fn is_valid_prefix(plan: Plan, prefix: Str) -> Bool {
   any rule in plan.rules { rule.prefix == prefix and plan.chutes.has(rule.chute) }
 }
 
+// Whether two valid rules send this prefix to different chutes.
+pub spec fn disagrees(plan: Plan, prefix: Str) -> Bool {
+  any a in plan.rules {
+    any b in plan.rules {
+      a.prefix == prefix
+        and b.prefix == prefix
+        and a.chute != b.chute
+        and plan.chutes.has(a.chute)
+        and plan.chutes.has(b.chute)
+    }
+  }
+}
+
 // Whether any valid rule matches the code.
 pub spec fn is_covered(plan: Plan, code: Str) -> Bool {
   any rule in plan.rules {
@@ -27,6 +40,11 @@ pub spec fn is_longest(plan: Plan, prefix: Str, code: Str) -> Bool {
       rule.prefix.size <= prefix.size
     }
   }
+}
+
+pub proof fn longest_is_unique(plan: Plan, code: Str, a: Str, b: Str) {
+  about is_longest(plan, a, code), is_longest(plan, b, code)
+  claim if is_longest(plan, a, code) and is_longest(plan, b, code) { a == b }
 }
 
 // Where a prefix's valid rules send parcels.
@@ -54,25 +72,12 @@ pub type Router {
     }
   }
 
-// Whether two valid rules send this prefix to different chutes.
-pub spec fn disagrees(plan: Plan, prefix: Str) -> Bool {
-  any a in plan.rules {
-    any b in plan.rules {
-      a.prefix == prefix
-        and b.prefix == prefix
-        and a.chute != b.chute
-        and plan.chutes.has(a.chute)
-        and plan.chutes.has(b.chute)
-    }
-  }
-}
-
 pub fn Router.new(plan: Plan) -> Router {
   claim identical(result.plan, plan)
 
   var targets = Map<Code, Target>(), longest_size: Size = 0
   for rule in plan.rules {
-    if not plan.chutes.has(rule.chute) { continue }
+    if not plan.is_valid(rule) { continue }
     longest_size = max(longest_size, rule.prefix.size)
     match targets.get(rule.prefix) {
       none => targets[rule.prefix] = :chute(rule.chute)
@@ -93,4 +98,19 @@ pub fn Router.winning_prefix(self, code: Code) -> Code? {
   }
 
   none
+}
+
+// Whether `other` has each of the plan's rules, on whatever line.
+pub spec fn has_rules_of(other: Plan, plan: Plan) -> Bool {
+  every rule in plan.rules {
+    any twin in other.rules { twin.prefix == rule.prefix and twin.chute == rule.chute }
+  }
+}
+
+// Reordering or repeating the rules doesn't change any code's prefix, or where that leads.
+pub proof fn order_is_ignored(a: Router, b: Router, code: Code) {
+  require a.plan.chutes == b.plan.chutes, has_rules_of(a.plan, b.plan), has_rules_of(b.plan, a.plan)
+
+  claim a.winning_prefix(code) == b.winning_prefix(code)
+  claim if a.winning_prefix(code) is some(prefix) { a.targets.get(prefix) == b.targets.get(prefix) }
 }

@@ -1,0 +1,137 @@
+// Works out where each served code would land, and what's wrong with the plan.
+import ./overflow { Journey, Loop }
+import ./plan { Plan, Rule }
+import ./postcode { Code }
+import ./routing { Router, disagrees, is_covered, is_longest, sends }
+
+pub type Outcome =
+  | no_rule
+  | conflict(prefix: Code)
+  | sent(prefix: Code, chute: Text, journey: Journey)
+
+pub data Route { code: Code, outcome: Outcome }
+
+pub spec fn is_right_route(plan: Plan, full: Set<Text>, route: Route) -> Bool {
+  match route.outcome {
+    :no_rule => not is_covered(plan, route.code)
+    :conflict(prefix) => is_longest(plan, prefix, route.code) and disagrees(plan, prefix)
+    :sent(prefix, chute, journey) => is_longest(plan, prefix, route.code)
+      and sends(plan, prefix, chute)
+      and not disagrees(plan, prefix)
+      and overflow.is_journey(plan.chutes, full, chute, journey)
+  }
+}
+
+fn route(router: Router, full: Set<Text>, code: Code) -> Route {
+  claim result.code == code and is_right_route(router.plan, full, result)
+
+  prefix = router.winning_prefix(code) else return Route { code, outcome: :no_rule }
+  outcome: Outcome = match router.targets[prefix] {
+    :conflict => :conflict(prefix)
+    :chute(chute) => :sent(prefix, chute, overflow.follow(router.plan.chutes, full, chute))
+  }
+
+  Route { code, outcome }
+}
+
+fn route_all(router: Router, full: Set<Text>, served: [Code]) -> List<Route> {
+  claim result.size == served.size
+  claim every i, found in result {
+    found.code == served[i] and is_right_route(router.plan, full, found)
+  }
+
+  served.map(code => route(router, full, code))
+}
+
+pub fn Route.prefix(self) -> Str? {
+  match @outcome {
+    :no_rule => none
+    :conflict(prefix) | :sent(prefix, _, _) => prefix
+  }
+}
+
+pub data Findings {
+  routes: List<Route>,
+  uncovered: List<Code>,
+  invalid_rules: List<Rule>,
+  conflicting_rules: List<Rule>,
+  unused_rules: List<Rule>,
+}
+
+pub spec fn ever_wins(plan: Plan, served: [Code], rule: Rule) -> Bool {
+  plan.chutes.has(rule.chute) and any code in served { is_longest(plan, rule.prefix, code) }
+}
+
+fn winning_prefixes(routes: [Route]) -> Set<Text> {
+  claim every prefix: Text {
+    result.has(prefix) == any found in routes { found.prefix() == prefix }
+  }
+
+  var prefixes = Set<Text>()
+  for found in routes {
+    if found.prefix() is some(prefix) { prefixes.add(prefix) }
+  }
+
+  prefixes
+}
+
+fn unused_rules(plan: Plan, served: [Code], routes: [Route]) -> List<Rule> {
+  proved require routes.size == served.size
+  proved require every i, found in routes {
+    found.code == served[i]
+      and if found.prefix() is some(prefix) {
+        is_longest(plan, prefix, found.code)
+      } else {
+        not is_covered(plan, found.code)
+      }
+  }
+
+  claim every rule: Rule {
+    result.has(rule) == (plan.rules.has(rule) and not ever_wins(plan, served, rule))
+  }
+
+  winners = winning_prefixes(routes)
+  prove every rule in plan.rules {
+    every i, code in served {
+      if is_longest(plan, rule.prefix, code) { routes[i].prefix() == rule.prefix }
+    }
+  }
+
+  plan.rules.filter(rule => not (plan.is_valid(rule) and winners.has(rule.prefix)))
+}
+
+pub fn check(plan: Plan, served: [Code], full: Set<Text>) -> Findings {
+  claim result.routes.size == served.size
+  claim every i, found in result.routes {
+    found.code == served[i] and is_right_route(plan, full, found)
+  }
+
+  claim every code: Code {
+    result.uncovered.has(code) == (served.has(code) and not is_covered(plan, code))
+  }
+
+  claim every rule: Rule {
+    result.invalid_rules.has(rule) == (plan.rules.has(rule) and not plan.chutes.has(rule.chute))
+  }
+
+  claim every rule: Rule {
+    result.conflicting_rules.has(rule)
+      == (plan.rules.has(rule) and plan.chutes.has(rule.chute) and disagrees(plan, rule.prefix))
+  }
+
+  claim every rule: Rule {
+    result.unused_rules.has(rule) == (plan.rules.has(rule) and not ever_wins(plan, served, rule))
+  }
+
+  router = Router(plan)
+  routes = route_all(router, full, served)
+  Findings {
+    uncovered: routes.filter(found => found.outcome is :no_rule).map(found => found.code),
+    invalid_rules: plan.rules.filter(rule => not plan.is_valid(rule)),
+    conflicting_rules: plan.rules.filter(
+      rule => plan.is_valid(rule) and router.targets[rule.prefix] is :conflict
+    ),
+    unused_rules: unused_rules(plan, served, routes),
+    routes,
+  }
+}

@@ -1,0 +1,32 @@
+fn findings_for(rules: [Str], served: List<Code>, full: List<Text> = []) -> Findings {
+  chutes = "chute A overflow B\nchute B\n"
+  check(plan.parse(rules.map(rule => "rule {rule}\n").join("") + chutes), served, Set.of(full))
+}
+
+fn lines_of(rules: [Rule]) -> List<Int> { rules.map(rule => rule.line) }
+
+test "each served code gets a route" {
+  findings = findings_for(["N -> A", "N1 -> A", "N1 -> B", "E -> X"], ["N2", "N1", "E1"], ["A"])
+  expect findings.routes == [
+    Route { code: "N2", outcome: :sent("N", "A", Journey { passed: ["A"], end: :lands("B") }) },
+    Route { code: "N1", outcome: :conflict("N1") },
+    Route { code: "E1", outcome: :no_rule },
+  ]
+
+  expect findings.uncovered == ["E1"]
+  expect lines_of(findings.invalid_rules) == [4]
+}
+
+test "a conflict is found even if no served code meets it" {
+  findings = findings_for(["N -> A", "E -> A", "N -> X", "N -> B", "E -> A"], [])
+  expect lines_of(findings.conflicting_rules) == [1, 4]
+}
+
+test "a rule never wins if it matches nothing, is always beaten or is invalid" {
+  findings = findings_for(["W -> A", "N -> A", "N1 -> B", "N1 -> X"], ["N1 9GU"])
+  expect lines_of(findings.unused_rules) == [1, 2, 4]
+}
+
+test "rules that tie for a code all win it" {
+  expect findings_for(["N -> A", each("N -> A", "N -> B")], ["N1"]).unused_rules.is_empty()
+}
