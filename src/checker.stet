@@ -50,12 +50,39 @@ pub fn Route.prefix(self) -> Str? {
   }
 }
 
+fn Route.is_stranded(self) -> Bool {
+  @outcome is :sent(_, _, journey) and journey.end is not :lands(_)
+}
+
+pub data UnknownOverflow { line: Int, chute: Text, overflow: Text }
+
+fn unknown_overflows(plan: Plan) -> List<UnknownOverflow> {
+  plan.chutes.filter_map((name, chute) => {
+    target = try chute.overflow
+    if plan.chutes.has(target) { return none }
+    UnknownOverflow { line: chute.line, chute: name, overflow: target }
+  })
+}
+
 pub data Findings {
   routes: List<Route>,
   uncovered: List<Code>,
   invalid_rules: List<Rule>,
   conflicting_rules: List<Rule>,
   unused_rules: List<Rule>,
+  unknown_overflows: List<UnknownOverflow>,
+  loops: List<Loop>,
+  stranded: List<Code>,  // These have a chute, but it's full and so is all that it overflows to.
+}
+
+pub fn Findings.is_fine(self) -> Bool {
+  @uncovered.is_empty()
+    and @invalid_rules.is_empty()
+    and @conflicting_rules.is_empty()
+    and @unused_rules.is_empty()
+    and @unknown_overflows.is_empty()
+    and @loops.is_empty()
+    and @stranded.is_empty()
 }
 
 pub spec fn ever_wins(plan: Plan, served: [Code], rule: Rule) -> Bool {
@@ -123,6 +150,23 @@ pub fn check(plan: Plan, served: [Code], full: Set<Text>) -> Findings {
     result.unused_rules.has(rule) == (plan.rules.has(rule) and not ever_wins(plan, served, rule))
   }
 
+  claim every found in result.loops { overflow.is_loop(plan.chutes, found) }
+  claim every trap: Set<Text> {
+    if not trap.is_empty() and overflow.is_trap(plan.chutes, trap) {
+      overflow.reaches(result.loops, trap)
+    }
+  }
+
+  // A plan isn't called fine while a served code has no real chute with room to land in.
+  claim if result.is_fine() {
+    every found in result.routes {
+      found.outcome is :sent(_, _, journey)
+        and journey.end is :lands(name)
+        and plan.chutes.has(name)
+        and not full.has(name)
+    }
+  }
+
   router = Router(plan)
   routes = route_all(router, full, served)
   Findings {
@@ -132,6 +176,9 @@ pub fn check(plan: Plan, served: [Code], full: Set<Text>) -> Findings {
       rule => plan.is_valid(rule) and router.targets[rule.prefix] is :conflict
     ),
     unused_rules: unused_rules(plan, served, routes),
+    unknown_overflows: unknown_overflows(plan),
+    loops: overflow.find_loops(plan.chutes),
+    stranded: routes.filter(found => found.is_stranded()).map(found => found.code),
     routes,
   }
 }

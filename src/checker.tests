@@ -30,3 +30,21 @@ test "a rule never wins if it matches nothing, is always beaten or is invalid" {
 test "rules that tie for a code all win it" {
   expect findings_for(["N -> A", each("N -> A", "N -> B")], ["N1"]).unused_rules.is_empty()
 }
+
+test "full chutes only spoil a plan if a code has nowhere to land" {
+  rules = ["N -> A", "E -> B"]
+  expect findings_for(rules, ["N1", "E1"], ["A"]).is_fine()
+  findings = findings_for(rules, ["N1", "E1"], ["B"])
+  expect findings.stranded == ["E1"] and not findings.is_fine()
+}
+
+test "a loop is a problem even if no chute is full and no rule leads there" {
+  findings = check(plan.parse("chute A overflow B\nchute B overflow A"), [], Set())
+  expect findings.loops == [["A", "B"]] and not findings.is_fine()
+}
+
+test "an overflow to an unknown chute is a problem" {
+  findings = check(plan.parse("chute A overflow B\nchute B overflow X"), [], Set())
+  expect findings.unknown_overflows == [UnknownOverflow { line: 2, chute: "B", overflow: "X" }]
+  expect not findings.is_fine()
+}
