@@ -1,0 +1,83 @@
+// Words the findings for the supervisor: a table of routes, and then each kind of problem.
+import unicode
+import ./checker { Findings, Route }
+import ./overflow { Journey }
+import ./plan { Rule }
+import ./postcode { show_prefix }
+
+fn show_journey(journey: Journey) -> Text {
+  end: Text = match journey.end {
+    :lands(name) => name
+    :no_overflow => "STUCK, no overflow"
+    :unknown(name) => "STUCK, {name} isn't a chute"
+    :circles(name) => "LOOP, back to {name}"
+  }
+
+  journey.passed.map(name => "{name} (full) -> ").join("") + end
+}
+
+fn route_table(routes: [Route]) -> Text {
+  var rows: List<List<Text>> = [["Postcode", "Prefix", "Chute"]]
+  for route in routes {
+    rows.push(match route.outcome {
+      :no_rule => [route.code, "", "NO RULE"]
+      :conflict(prefix) => [route.code, show_prefix(prefix), "IN CONFLICT"]
+      :sent(prefix, _, journey) => [route.code, show_prefix(prefix), show_journey(journey)]
+    })
+  }
+
+  unicode.format_table(rows, [])
+}
+
+fn show_rule(rule: Rule) -> Text {
+  "line {rule.line}: {show_prefix(rule.prefix)} -> {rule.chute}"
+}
+
+fn conflicts(findings: Findings) -> List<Text> {
+  findings.conflicting_rules.group_by(rule => copy rule.prefix).map((prefix, rules) => {
+    sides = rules.map(rule => "{rule.chute} on line {rule.line}")
+    "{show_prefix(prefix)} goes to {sides.join(", ")}"
+  })
+}
+
+// Gives each rule that never wins, and why.
+fn unused_rules(findings: Findings) -> List<Text> {
+  invalid = Set.of(findings.invalid_rules)
+  winners = Set.of(findings.routes.filter_map(route => route.prefix())).keys().sorted()
+  findings.unused_rules.map(rule => {
+    // If a served code matches the rule, the prefix that wins it begins with the rule's. In sorted
+    // order, those prefixes come directly after where the rule's would be.
+    next = winners.get(winners.partition_point(winner => winner < rule.prefix))
+    reason: Text = if invalid.has(rule) {
+      "its chute is unknown"
+    } else if next is some(winner) and winner.starts_with(rule.prefix) {
+      "always beaten by a longer prefix, such as {show_prefix(winner)}"
+    } else {
+      "matches no served code"
+    }
+
+    "{show_rule(rule)} ({reason})"
+  })
+}
+
+fn section(title: Str, entries: [Text]) -> Text {
+  if entries.is_empty() { return "" }
+  "\n{title} ({entries.size}):\n" + entries.map(entry => "  {entry}\n").join("")
+}
+
+pub fn render(findings: Findings) -> Text {
+  loops = findings.loops.map(names => "{names.join(" -> ")} -> {names[0]}")
+  unknown_overflows = findings.unknown_overflows.map(found => {
+    "line {found.line}: {found.chute} overflows to {found.overflow}"
+  })
+
+  route_table(findings.routes)
+    + section("Overflow loops", loops)
+    + section("Overflows to an unknown chute", unknown_overflows)
+    + section("Invalid rules, which name an unknown chute", findings.invalid_rules.map(show_rule))
+    + section("Prefixes in conflict", conflicts(findings))
+    + section("Codes with no rule", findings.uncovered.map(code => code))
+    + section("Codes that only reach full chutes", findings.stranded.map(code => code))
+    + section("Rules that never win", unused_rules(findings))
+    + if findings.is_fine() { "\nNo problems found.\n" } else { "\nThe plan has problems.\n" }
+}

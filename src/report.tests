@@ -1,0 +1,69 @@
+fn report_on(plan_file: Str, served: List<postcode.Code>, full: List<Text> = []) -> Text {
+  render(checker.check(plan.parse(plan_file), served, Set.of(full)))
+}
+
+test "a sound plan only has routes" {
+  plan_file = "chute A overflow B\nchute B\nrule \"E1 \" -> A\nrule \"\" -> B"
+  expect report_on(plan_file, ["E1 6AN", "E11 1AA"], ["A"]) == """
+    Postcode  Prefix  Chute
+    E1 6AN    "E1 "   A (full) -> B
+    E11 1AA   ""      B
+
+    No problems found.
+
+    """
+}
+
+test "every kind of problem is shown" {
+  plan_file = """
+    chute A overflow B
+    chute B overflow A
+    chute C overflow X
+    chute D
+    rule N -> A
+    rule N1 -> A
+    rule N2 -> C
+    rule N3 -> D
+    rule S -> A
+    rule S -> B
+    rule E -> Y
+    rule M -> A
+    """
+
+  expect report_on(plan_file, ["N1", "N2", "N3", "S1", "E1"], ["A", "B", "C", "D"]) == """
+    Postcode  Prefix  Chute
+    N1        N1      A (full) -> B (full) -> LOOP, back to A
+    N2        N2      C (full) -> STUCK, X isn't a chute
+    N3        N3      D (full) -> STUCK, no overflow
+    S1        S       IN CONFLICT
+    E1                NO RULE
+
+    Overflow loops (1):
+      A -> B -> A
+
+    Overflows to an unknown chute (1):
+      line 3: C overflows to X
+
+    Invalid rules, which name an unknown chute (1):
+      line 11: E -> Y
+
+    Prefixes in conflict (1):
+      S goes to A on line 9, B on line 10
+
+    Codes with no rule (1):
+      E1
+
+    Codes that only reach full chutes (3):
+      N1
+      N2
+      N3
+
+    Rules that never win (3):
+      line 5: N -> A (always beaten by a longer prefix, such as N1)
+      line 11: E -> Y (its chute is unknown)
+      line 12: M -> A (matches no served code)
+
+    The plan has problems.
+
+    """
+}
