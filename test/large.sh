@@ -1,0 +1,29 @@
+#!/bin/sh
+# Runs the built program on a whole country's postcodes, and on a very long overflow loop.
+set -eu
+
+expect_line() {
+  grep -qxE -- "$1" out || { echo "expected a line that matches '$1'"; exit 1; }
+}
+
+check() {
+  code=0
+  "$PROGRAM" "$@" > out || code=$?
+  [ "$code" = 1 ] || { echo "$*: expected exit code 1, but got $code"; exit 1; }
+}
+
+# There are 100,000 districts of 18 codes each. The last 1,000 districts have no rule.
+awk 'BEGIN {
+  for (i = 0; i < 100000; i++) print "chute C" i " overflow C" (i + 1) % 100000
+  for (i = 0; i < 99000; i++) print "rule \"D" i " \" -> C" i
+  for (i = 0; i < 50000; i++) print "rule X" i " -> C0"
+}' > plan
+awk 'BEGIN { for (i = 0; i < 100000; i++) for (j = 0; j < 18; j++) print "d" i " " j "aa" }' > codes
+
+check plan codes --full C7,C8
+expect_line 'D7 17AA +"D7 " +C7 \(full\) -> C8 \(full\) -> C9'
+expect_line 'D77 0AA +"D77 " +C77'
+expect_line 'Overflow loops \(1\):'
+expect_line '  C0 -> C1 -> .* -> C99999 -> C0'
+expect_line 'Codes with no rule \(18000\):'
+expect_line 'Rules that never win \(50000\):'
