@@ -1,5 +1,4 @@
 // Words the findings for the supervisor: a table of routes, and then each kind of problem.
-import unicode
 import ./checker { Findings, Route }
 import ./overflow { Journey }
 import ./plan { Rule }
@@ -16,17 +15,30 @@ fn show_journey(journey: Journey) -> Text {
   journey.passed.map(name => "{name} (full) -> ").join("") + end
 }
 
+// A longer cell sticks out of its column, so that one stray line can't pad all the others.
+const max_column_width = 20
+
 fn route_table(routes: [Route]) -> Text {
-  var rows: List<List<Text>> = [["Postcode", "Prefix", "Chute"]]
+  var code_width = "Postcode".size, prefix_width = "Prefix".size
   for route in routes {
-    rows.push(match route.outcome {
-      :no_rule => [route.code, "", "NO RULE"]
-      :conflict(prefix) => [route.code, show_prefix(prefix), "IN CONFLICT"]
-      :sent(prefix, _, journey) => [route.code, show_prefix(prefix), show_journey(journey)]
-    })
+    code_width = max(code_width, min(route.code.size, max_column_width))
+    if route.prefix() is some(prefix) {
+      prefix_width = max(prefix_width, min(show_prefix(prefix).size, max_column_width))
+    }
   }
 
-  unicode.format_table(rows, [])
+  var text = "{"Postcode".pad_end(code_width)}  {"Prefix".pad_end(prefix_width)}  Chute\n"
+  for route in routes {
+    (prefix, chute): (Text, Text) = match route.outcome {
+      :no_rule => ("", "NO RULE")
+      :conflict(winner) => (show_prefix(winner), "IN CONFLICT")
+      :sent(winner, _, journey) => (show_prefix(winner), show_journey(journey))
+    }
+
+    text.add("{route.code.pad_end(code_width)}  {prefix.pad_end(prefix_width)}  {chute}\n")
+  }
+
+  text
 }
 
 fn show_rule(rule: Rule) -> Text {

@@ -67,3 +67,10 @@ test "every kind of problem is shown" {
 
     """
 }
+
+test "a very long code is shown whole, and doesn't make the other rows long" {
+  long = "N".repeat(5000)
+  rows = report_on("chute A\nrule N -> A", ["N1", long]).lines().map(row => "{row}")
+  expect rows[1] == "N1                    N       A"
+  expect rows[2] == "{long}  N       A"
+}
