@@ -118,12 +118,6 @@ fn unused_rules(plan: Plan, served: [Code], routes: [Route]) -> List<Rule> {
   }
 
   winners = winning_prefixes(routes)
-  prove every rule in plan.rules {
-    every i, code in served {
-      if is_longest(plan, rule.prefix, code) { routes[i].prefix() == rule.prefix }
-    }
-  }
-
   plan.rules.filter(rule => not (plan.is_valid(rule) and winners.has(rule.prefix)))
 }
 

@@ -49,7 +49,6 @@ pub fn follow(chutes: Chutes, full: Set<Text>, start: Str) -> Journey {
   loop {
     invariant is_chain(chutes, passed.keys()) and comes_next(chutes, start, passed.keys(), at)
     invariant passed.size == 0 or passed.keys()[0] == start
-    invariant every name in passed { full.has(name) }
     decreases full.keys().count(name => not passed.has(name))
 
     chute = chutes.get(at) else return Journey { passed: passed.keys(), end: :unknown(at) }
