@@ -19,3 +19,14 @@
 5. Every overflow loop is shown, even if no chute is full, and nothing else is called a loop.
 6. A parcel lands in the first chute with room along its overflow chain, and never in a full one.
 7. A plan is never called fine while a served code has nowhere to land.
+
+## Other rules that a user would notice
+- Codes are shown in the order of their file. One that's served twice is shown once.
+- An invalid rule is also listed as never winning, and its codes fall to a shorter valid prefix.
+- A conflict is reported even if no served code meets it. Repeating a rule isn't a problem.
+- A loop is shown without the chutes that only lead into it. A chute that overflows to itself is one.
+- Declaring a chute twice is a malformed line, even if the two agree.
+- All the malformed lines of a file are reported together. CODES isn't read until PLAN is well formed.
+- Naming an unknown chute in `--full` is refused, with exit code 2.
+- A comment needs a line of its own, since `#` may be part of a chute's name.
+- The words `chute`, `overflow` and `rule` may be in any case. Lines may end in LF, CR LF or CR.
