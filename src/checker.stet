@@ -24,6 +24,7 @@ pub spec fn is_right_route(plan: Plan, full: Set<Text>, route: Route) -> Bool {
 
 fn route(router: Router, full: Set<Text>, code: Code) -> Route {
   claim result.code == code and is_right_route(router.plan, full, result)
+  claim result.is_stranded() == only_reaches_full(router.plan, full, code)
 
   prefix = router.winning_prefix(code) else return Route { code, outcome: :no_rule }
   outcome: Outcome = match router.targets[prefix] {
@@ -40,6 +41,10 @@ fn route_all(router: Router, full: Set<Text>, served: [Code]) -> List<Route> {
     found.code == served[i] and is_right_route(router.plan, full, found)
   }
 
+  claim every found in result {
+    found.is_stranded() == only_reaches_full(router.plan, full, found.code)
+  }
+
   served.map(code => route(router, full, code))
 }
 
@@ -54,9 +59,29 @@ fn Route.is_stranded(self) -> Bool {
   @outcome is :sent(_, _, journey) and journey.end is not :lands(_)
 }
 
+// Whether the code is sent to a chute, but there's no room there or anywhere that it overflows to.
+pub spec fn only_reaches_full(plan: Plan, full: Set<Text>, code: Code) -> Bool {
+  any rule in plan.rules {
+    plan.chutes.has(rule.chute)
+      and is_longest(plan, rule.prefix, code)
+      and not disagrees(plan, rule.prefix)
+      and not overflow.leads_to_room(plan.chutes, full, rule.chute)
+  }
+}
+
 pub data UnknownOverflow { line: Int, chute: Text, overflow: Text }
 
+pub spec fn is_unknown_overflow(plan: Plan, found: UnknownOverflow) -> Bool {
+  plan.chutes.get(found.chute) is some(chute)
+    and chute.line == found.line
+    and chute.overflow == found.overflow
+    and not plan.chutes.has(found.overflow)
+}
+
 fn unknown_overflows(plan: Plan) -> List<UnknownOverflow> {
+  claim every found: UnknownOverflow { result.has(found) == is_unknown_overflow(plan, found) }
+  claim result.all_distinct(found => found.chute)
+
   plan.chutes.filter_map((name, chute) => {
     target = try chute.overflow
     if plan.chutes.has(target) { return none }
@@ -143,6 +168,16 @@ pub fn check(plan: Plan, served: [Code], full: Set<Text>) -> Findings {
   claim every rule: Rule {
     result.unused_rules.has(rule) == (plan.rules.has(rule) and not ever_wins(plan, served, rule))
   }
+
+  claim every code: Code {
+    result.stranded.has(code) == (served.has(code) and only_reaches_full(plan, full, code))
+  }
+
+  claim every found: UnknownOverflow {
+    result.unknown_overflows.has(found) == is_unknown_overflow(plan, found)
+  }
+
+  claim result.unknown_overflows.all_distinct(found => found.chute)
 
   claim every found in result.loops { overflow.is_loop(plan.chutes, found) }
   claim every trap: Set<Text> {

@@ -41,6 +41,59 @@ pub spec fn is_journey(chutes: Chutes, full: Set<Text>, start: Str, journey: Jou
     and every name in passed { full.has(name) }
 }
 
+// Whether a chute with room is anywhere along the chain that begins at `start`.
+pub spec fn leads_to_room(chutes: Chutes, full: Set<Text>, start: Str) -> Bool {
+  any way: List<Text> {
+    is_chain(chutes, way) and (way.size == 0 or way[0] == start) and any name: Text {
+      comes_next(chutes, start, way, name) and chutes.has(name) and not full.has(name)
+    }
+  }
+}
+
+// A parcel that doesn't land has tried every chute along its chain.
+proof fn tries_whole_chain(
+  chutes: Chutes,
+  full: Set<Text>,
+  start: Str,
+  journey: Journey,
+  way: [Text],
+  name: Str,
+) {
+  require is_journey(chutes, full, start, journey), journey.end is not :lands(_)
+  require is_chain(chutes, way), way.size == 0 or way[0] == start
+  require comes_next(chutes, start, way, name), chutes.has(name)
+  decreases way.size
+
+  claim journey.passed.has(name)
+
+  if way.last() is some(last) {
+    tries_whole_chain(chutes, full, start, journey, way[..way.size - 1], last)
+    if journey.passed.find(last) is some(at) and at + 1 < journey.passed.size {
+      prove journey.passed[at + 1] == name
+    }
+  }
+}
+
+pub proof fn lands_if_it_can(chutes: Chutes, full: Set<Text>, start: Str, journey: Journey) {
+  about is_journey(chutes, full, start, journey)
+  claim if is_journey(chutes, full, start, journey) {
+    (journey.end is :lands(_)) == leads_to_room(chutes, full, start)
+  }
+
+  if is_journey(chutes, full, start, journey) and journey.end is not :lands(_) {
+    prove every way: List<Text>, name: Text {
+      if is_chain(chutes, way)
+          and (way.size == 0 or way[0] == start)
+          and comes_next(chutes, start, way, name)
+          and chutes.has(name) {
+        full.has(name)
+      }
+    } by {
+      tries_whole_chain(chutes, full, start, journey, way, name)
+    }
+  }
+}
+
 pub fn follow(chutes: Chutes, full: Set<Text>, start: Str) -> Journey {
   claim is_journey(chutes, full, start, result)
   claim terminates
