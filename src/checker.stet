@@ -180,7 +180,12 @@ pub fn check(plan: Plan, served: [Code], full: Set<Text>) -> Findings {
   claim result.unknown_overflows.all_distinct(found => found.chute)
 
   claim every found in result.loops { overflow.is_loop(plan.chutes, found) }
-  claim every trap: Set<Text> {
+  claim overflow.has_no_repeats(result.loops)
+  claim every names: Loop {
+    if overflow.is_loop(plan.chutes, names) { overflow.shows_whole(result.loops, names) }
+  }
+
+  claim every trap: List<Text> {
     if not trap.is_empty() and overflow.is_trap(plan.chutes, trap) {
       overflow.reaches(result.loops, trap)
     }

@@ -1,6 +1,8 @@
 // Follows chains of overflow chutes.
 import ./plan { Chutes }
 
+part proofs/overflow
+
 pub type End =
   | lands(Text)    // This chute has room.
   | no_overflow    // The last full chute names no overflow.
@@ -46,30 +48,6 @@ pub spec fn leads_to_room(chutes: Chutes, full: Set<Text>, start: Str) -> Bool {
   any way: List<Text> {
     is_chain(chutes, way) and (way.size == 0 or way[0] == start) and any name: Text {
       comes_next(chutes, start, way, name) and chutes.has(name) and not full.has(name)
-    }
-  }
-}
-
-// A parcel that doesn't land has tried every chute along its chain.
-proof fn tries_whole_chain(
-  chutes: Chutes,
-  full: Set<Text>,
-  start: Str,
-  journey: Journey,
-  way: [Text],
-  name: Str,
-) {
-  require is_journey(chutes, full, start, journey), journey.end is not :lands(_)
-  require is_chain(chutes, way), way.size == 0 or way[0] == start
-  require comes_next(chutes, start, way, name), chutes.has(name)
-  decreases way.size
-
-  claim journey.passed.has(name)
-
-  if way.last() is some(last) {
-    tries_whole_chain(chutes, full, start, journey, way[..way.size - 1], last)
-    if journey.passed.find(last) is some(at) and at + 1 < journey.passed.size {
-      prove journey.passed[at + 1] == name
     }
   }
 }
@@ -122,16 +100,32 @@ pub spec fn is_loop(chutes: Chutes, names: [Text]) -> Bool {
 }
 
 // Whether a parcel could ride these chutes forever, since each overflows to one of them.
-pub spec fn is_trap(chutes: Chutes, names: Set<Text>) -> Bool {
+pub spec fn is_trap(chutes: Chutes, names: [Text]) -> Bool {
   every name in names {
     chutes.get(name) is some(chute) and chute.overflow is some(next) and names.has(next)
   }
 }
 
 // Whether one of the loops goes through one of these chutes.
-pub spec fn reaches(loops: [Loop], names: Set<Text>) -> Bool {
+pub spec fn reaches(loops: [Loop], names: [Text]) -> Bool {
   any found in loops {
     any name in found { names.has(name) }
+  }
+}
+
+// Whether no chute is in two of the loops, or twice in one.
+pub spec fn has_no_repeats(loops: [Loop]) -> Bool {
+  every i, found in loops {
+    found.all_distinct(name => name) and every earlier in 0..i {
+      every name in found { not loops[earlier].has(name) }
+    }
+  }
+}
+
+// Whether one of the loops has all of these chutes.
+pub spec fn shows_whole(loops: [Loop], names: [Text]) -> Bool {
+  any found in loops {
+    every name in names { found.has(name) }
   }
 }
 
@@ -139,9 +133,14 @@ pub spec fn reaches(loops: [Loop], names: Set<Text>) -> Bool {
 // the way to `seen`. Returns the loop if the walk ran into itself.
 fn explore(chutes: Chutes, edit seen: Set<Text>, start: Str) -> Loop? {
   claim if result is some(found) { is_loop(chutes, found) }
+  claim if result is some(found) {
+    found.all_distinct(name => name)
+      and every name in found { seen.has(name) and not (old seen).has(name) }
+  }
+
   claim seen.has(start)
   claim every name in old seen { seen.has(name) }
-  claim every trap: Set<Text> {
+  claim every trap: List<Text> {
     if is_trap(chutes, trap) and any name in seen { trap.has(name) } {
       (any name in old seen { trap.has(name) })
         or (result is some(found) and any name in found { trap.has(name) })
@@ -152,8 +151,9 @@ fn explore(chutes: Chutes, edit seen: Set<Text>, start: Str) -> Loop? {
   while not seen.has(at) {
     invariant is_chain(chutes, path) and comes_next(chutes, start, path, at)
     invariant every name: Text { seen.has(name) == ((old seen).has(name) or path.has(name)) }
+    invariant path.all_distinct(name => name) and every name in path { not (old seen).has(name) }
     invariant path.size == 0 or path[0] == start
-    invariant every trap: Set<Text> {
+    invariant every trap: List<Text> {
       if is_trap(chutes, trap) and any name in path { trap.has(name) } { trap.has(at) }
     }
 
@@ -168,21 +168,37 @@ fn explore(chutes: Chutes, edit seen: Set<Text>, start: Str) -> Loop? {
 // Finds each loop once, whichever chutes are full.
 pub fn find_loops(chutes: Chutes) -> List<Loop> {
   claim every found in result { is_loop(chutes, found) }
+  claim has_no_repeats(result)
 
   // Wherever parcels could ride forever, a loop is shown.
-  claim every trap: Set<Text> {
+  claim every trap: List<Text> {
     if not trap.is_empty() and is_trap(chutes, trap) { reaches(result, trap) }
+  }
+
+  claim every names: Loop {
+    if is_loop(chutes, names) { shows_whole(result, names) }
   }
 
   var loops = List<Loop>(), seen = Set<Text>()
   for start, _ in chutes {
     invariant every found in loops { is_loop(chutes, found) }
+    invariant has_no_repeats(loops)
+    invariant every found in loops {
+      every name in found { seen.has(name) }
+    }
+
     invariant every name, _ in chutes { _rest.has(name) or seen.has(name) }
-    invariant every trap: Set<Text> {
+    invariant every trap: List<Text> {
       if is_trap(chutes, trap) and any name in seen { trap.has(name) } { reaches(loops, trap) }
     }
 
     if explore(chutes, edit seen, start) is some(found) { loops.push(found) }
+  }
+
+  prove every names: Loop {
+    if is_loop(chutes, names) { shows_whole(loops, names) }
+  } by {
+    loop_is_shown(chutes, loops, names)
   }
 
   loops
