@@ -146,6 +146,24 @@ fn unused_rules(plan: Plan, served: [Code], routes: [Route]) -> List<Rule> {
   plan.rules.filter(rule => not (plan.is_valid(rule) and winners.has(rule.prefix)))
 }
 
+// Whether nothing is wrong with the plan. This is about the inputs alone, and not the findings.
+pub spec fn is_sound(plan: Plan, served: [Code], full: Set<Text>) -> Bool {
+  codes_land = every code in served {
+    is_covered(plan, code) and not only_reaches_full(plan, full, code)
+  }
+
+  rules_work = every rule in plan.rules {
+    ever_wins(plan, served, rule) and not disagrees(plan, rule.prefix)
+  }
+
+  overflows_exist = every _, chute in plan.chutes {
+    if chute.overflow is some(name) { plan.chutes.has(name) }
+  }
+
+  has_loop = any names: Loop { overflow.is_loop(plan.chutes, names) }
+  codes_land and rules_work and overflows_exist and not has_loop
+}
+
 pub fn check(plan: Plan, served: [Code], full: Set<Text>) -> Findings {
   claim result.routes.size == served.size
   claim every i, found in result.routes {
@@ -191,6 +209,8 @@ pub fn check(plan: Plan, served: [Code], full: Set<Text>) -> Findings {
     }
   }
 
+  claim result.is_fine() == is_sound(plan, served, full)
+
   // A plan isn't called fine while a served code has no real chute with room to land in.
   claim if result.is_fine() {
     every found in result.routes {
@@ -203,7 +223,11 @@ pub fn check(plan: Plan, served: [Code], full: Set<Text>) -> Findings {
 
   router = Router(plan)
   routes = route_all(router, full, served)
-  Findings {
+
+  // This spares the proof about stranded codes a long search.
+  prove every found in routes { served.has(found.code) }
+
+  findings = Findings {
     uncovered: routes.filter(found => found.outcome is :no_rule).map(found => found.code),
     invalid_rules: plan.rules.filter(rule => not plan.is_valid(rule)),
     conflicting_rules: plan.rules.filter(
@@ -215,4 +239,30 @@ pub fn check(plan: Plan, served: [Code], full: Set<Text>) -> Findings {
     stranded: routes.filter(found => found.is_stranded()).map(found => found.code),
     routes,
   }
+
+  // The first entry of any list shows that the plan isn't sound.
+  spec sound = is_sound(plan, served, full)
+  prove if findings.uncovered.first() is some(code) { findings.uncovered.has(code) and not sound }
+  prove if findings.stranded.first() is some(code) { findings.stranded.has(code) and not sound }
+  prove if findings.invalid_rules.first() is some(rule) {
+    findings.invalid_rules.has(rule) and not sound
+  }
+
+  prove if findings.conflicting_rules.first() is some(rule) {
+    findings.conflicting_rules.has(rule) and not sound
+  }
+
+  prove if findings.unused_rules.first() is some(rule) {
+    findings.unused_rules.has(rule) and not sound
+  }
+
+  prove if findings.unknown_overflows.first() is some(found) {
+    findings.unknown_overflows.has(found) and not sound
+  }
+
+  prove if findings.loops.first() is some(found) {
+    overflow.is_loop(plan.chutes, found) and not sound
+  }
+
+  findings
 }

@@ -48,3 +48,23 @@ test "an overflow to an unknown chute is a problem" {
   expect findings.unknown_overflows == [UnknownOverflow { line: 2, chute: "B", overflow: "X" }]
   expect not findings.is_fine()
 }
+
+test "any one problem is enough to spoil a sound plan" {
+  sound = "chute A overflow B\nchute B\nrule N1 -> A\n"
+  expect check(plan.parse(sound), ["N1"], Set()).is_fine()
+  expect not check(plan.parse(sound), ["N1", "E1"], Set()).is_fine()
+
+  fault = each(
+    "rule E -> A",
+    "rule N -> A",
+    "rule N1 -> B",
+    "rule N1 -> X",
+    "chute C overflow C",
+    "chute C overflow X",
+  )
+  expect not check(plan.parse(sound + fault), ["N1"], Set()).is_fine()
+}
+
+test "a repeated rule, a spare chute and a full one that nothing reaches aren't problems" {
+  expect findings_for(["N -> A", "n -> A"], ["N1"], ["B"]).is_fine()
+}
