@@ -69,6 +69,14 @@ pub spec fn only_reaches_full(plan: Plan, full: Set<Text>, code: Code) -> Bool {
   }
 }
 
+fn stranded_codes(routes: [Route]) -> List<Code> {
+  claim every code: Code {
+    result.has(code) == any found in routes { found.code == code and found.is_stranded() }
+  }
+
+  routes.filter(found => found.is_stranded()).map(found => found.code)
+}
+
 pub data UnknownOverflow { line: Int, chute: Text, overflow: Text }
 
 pub spec fn is_unknown_overflow(plan: Plan, found: UnknownOverflow) -> Bool {
@@ -223,10 +231,6 @@ pub fn check(plan: Plan, served: [Code], full: Set<Text>) -> Findings {
 
   router = Router(plan)
   routes = route_all(router, full, served)
-
-  // This spares the proof about stranded codes a long search.
-  prove every found in routes { served.has(found.code) }
-
   findings = Findings {
     uncovered: routes.filter(found => found.outcome is :no_rule).map(found => found.code),
     invalid_rules: plan.rules.filter(rule => not plan.is_valid(rule)),
@@ -236,7 +240,7 @@ pub fn check(plan: Plan, served: [Code], full: Set<Text>) -> Findings {
     unused_rules: unused_rules(plan, served, routes),
     unknown_overflows: unknown_overflows(plan),
     loops: overflow.find_loops(plan.chutes),
-    stranded: routes.filter(found => found.is_stranded()).map(found => found.code),
+    stranded: stranded_codes(routes),
     routes,
   }
 
