@@ -3,6 +3,7 @@ import ./checker { Findings, Route }
 import ./overflow { Journey }
 import ./plan { Rule }
 import ./postcode { show_prefix }
+import ./reason { Reason }
 
 fn show_journey(journey: Journey) -> Text {
   end: Text = match journey.end {
@@ -52,23 +53,19 @@ fn conflicts(findings: Findings) -> List<Text> {
   })
 }
 
+fn show_reason(why: Reason) -> Text {
+  match why {
+    :unknown_chute => "its chute is unknown"
+    :beaten_by(winner) => "always beaten by a longer prefix, such as {show_prefix(winner)}"
+    :no_match => "matches no served code"
+  }
+}
+
 // Gives each rule that never wins, and why.
 fn unused_rules(findings: Findings) -> List<Text> {
-  invalid = Set.of(findings.invalid_rules)
-  winners = Set.of(findings.routes.filter_map(route => route.prefix())).keys().sorted()
-  findings.unused_rules.map(rule => {
-    // If a served code matches the rule, the prefix that wins it begins with the rule's. In sorted
-    // order, those prefixes come directly after where the rule's would be.
-    next = winners.get(winners.partition_point(winner => winner < rule.prefix))
-    reason: Text = if invalid.has(rule) {
-      "its chute is unknown"
-    } else if next is some(winner) and winner.starts_with(rule.prefix) {
-      "always beaten by a longer prefix, such as {show_prefix(winner)}"
-    } else {
-      "matches no served code"
-    }
-
-    "{show_rule(rule)} ({reason})"
+  reasons = reason.for_unused_rules(findings)
+  List.filled_by(reasons.size, i => {
+    "{show_rule(findings.unused_rules[i])} ({show_reason(reasons[i])})"
   })
 }
 

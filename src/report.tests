@@ -74,3 +74,25 @@ test "a very long code is shown whole, and doesn't make the other rows long" {
   expect rows[1] == "N1                    N       A"
   expect rows[2] == "{long}  N       A"
 }
+
+test "a beaten rule names a prefix that beats it, whatever order the codes are in" {
+  prefixes = ["E", "M", "N", "W", "Z", `""`, `"E1 "`, "N2", "N1", "W1"]
+  plan_file = prefixes.map(prefix => "rule {prefix} -> A\n").join("") + "chute A"
+  var served = List<postcode.Code>()
+  for code in ["E1 6AN", "N1 9GU", "N2 0AA", "W1 1AA"] {
+    served.insert(each(0..served.size + 1), code)
+  }
+
+  expect report_on(plan_file, served).cut_text("\n\n").1 == """
+    Rules that never win (6):
+      line 1: E -> A (always beaten by a longer prefix, such as "E1 ")
+      line 2: M -> A (matches no served code)
+      line 3: N -> A (always beaten by a longer prefix, such as N1)
+      line 4: W -> A (always beaten by a longer prefix, such as W1)
+      line 5: Z -> A (matches no served code)
+      line 6: "" -> A (always beaten by a longer prefix, such as "E1 ")
+
+    The plan has problems.
+
+    """
+}
