@@ -32,8 +32,20 @@ fn load<T: Owned>(name: Str, path: Path?, parse: fn(Str) -> T fails source.Mista
   }
 }
 
+// Whether --full gives this name, between commas and with or without spaces around it.
+spec fn is_named(arguments: [Text], name: Text) -> Bool {
+  any argument in arguments {
+    any piece in argument.parts(',') { unicode.trim(piece) == name }
+  }
+}
+
 // A mistyped name is refused, since ignoring it would show parcels landing in a full chute.
 fn full_chutes(plan: Plan, arguments: [Text]) -> Set<Text> {
+  claim fails == any name: Text { is_named(arguments, name) and not plan.chutes.has(name) }
+  claim if succeeds {
+    every name: Text { result.has(name) == is_named(arguments, name) }
+  }
+
   names = arguments.flat_map(argument => argument.split(',').map(name => "{unicode.trim(name)}"))
   messages = names
     .filter(name => not plan.chutes.has(name))

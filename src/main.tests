@@ -29,6 +29,25 @@ test "a sound plan exits with 0" with scenarios {
   })
 }
 
+test "spaces around the names in --full are ignored, and so are repeats" with scenarios {
+  with_tool(() => {
+    for names in ["A, B", " A ,B ", "B,\tA", "A,\u{a0}B", "A,B,A"] {
+      expect run_command("plan codes --full '{names}'") == lands("A (full) -> B (full) -> C")
+    }
+  })
+}
+
+test "--full refuses each name that isn't a chute, even an empty one" with scenarios {
+  with_tool(() => {
+    expect run_command("plan codes --full 'A B, X ,' -f C -f Y") == refused([
+      `--full: the plan has no chute named "A B"`,
+      `--full: the plan has no chute named "X"`,
+      `--full: the plan has no chute named ""`,
+      `--full: the plan has no chute named "Y"`,
+    ])
+  })
+}
+
 test "a plan with problems exits with 1" with scenarios {
   with_tool(() => {
     write_file("loop", "chute A overflow A\nrule N -> A")
