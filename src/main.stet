@@ -55,6 +55,14 @@ fn full_chutes(plan: Plan, arguments: [Text]) -> Set<Text> {
 }
 
 fn check_files(options: Options) -> checker.Findings {
+  claim before checker.check(checked_plan, checked_codes, checked_full) {
+    (any plan.parse returned parsed { identical(parsed, checked_plan) })
+      and (any served.parse returned parsed { parsed == checked_codes })
+      and any full_chutes(_, arguments) returned named {
+        arguments == options.full and named == checked_full
+      }
+  }
+
   sort_plan = load(options.plan.text(), options.plan.path(), plan.parse)
   full = full_chutes(sort_plan, options.full)
   codes = load(options.codes.text(), options.codes.path(), served.parse)
@@ -62,6 +70,20 @@ fn check_files(options: Options) -> checker.Findings {
 }
 
 fn main() -> u8 {
+  // Once a plan has been checked, the exit code is the verdict, unless the report was lost.
+  claim after checker.check(sort_plan, codes, full) returned _ {
+    (io.with_stdout failed and result == 3)
+      or (io.with_stdout never failed
+        and result == if checker.is_sound(sort_plan, codes, full) { 0 } else { 1 })
+  }
+
+  // The report on those findings is all that's printed.
+  claim after checker.check returned findings { report.render(findings) called }
+  claim every report.render(_) returned text { result == 3 or io.printed() == text.bytes }
+
+  // Apart from --help and a wrong command line, a run that checks nothing exits with 2.
+  claim cli.read failed or checker.check called or (result == 2 and io.with_stdout never called)
+
   options = cli.read<Options>("chutecheck") catch e { return cli.report(e) }
   findings = check_files(options) catch e {
     for message in e.messages { io.print_error("chutecheck: {message}") }

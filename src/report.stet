@@ -75,6 +75,12 @@ fn section(title: Str, entries: [Text]) -> Text {
 }
 
 pub fn render(findings: Findings) -> Text {
+  claim if findings.is_fine() {
+    result.ends_with("\nNo problems found.\n")
+  } else {
+    result.ends_with("\nThe plan has problems.\n")
+  }
+
   loops = findings.loops.map(names => "{names.join(" -> ")} -> {names[0]}")
   unknown_overflows = findings.unknown_overflows.map(found => {
     "line {found.line}: {found.chute} overflows to {found.overflow}"
