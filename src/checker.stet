@@ -173,6 +173,9 @@ pub spec fn is_sound(plan: Plan, served: [Code], full: Set<Text>) -> Bool {
 }
 
 pub fn check(plan: Plan, served: [Code], full: Set<Text>) -> Findings {
+  claim terminates
+  claim never panics
+
   claim result.routes.size == served.size
   claim every i, found in result.routes {
     found.code == served[i] and is_right_route(plan, full, found)

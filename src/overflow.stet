@@ -157,6 +157,8 @@ fn explore(chutes: Chutes, edit seen: Set<Text>, start: Str) -> Loop? {
       if is_trap(chutes, trap) and any name in path { trap.has(name) } { trap.has(at) }
     }
 
+    decreases chutes.keys().count(name => not seen.has(name))
+
     seen.add(at)
     path.push(at)
     at = try (try chutes.get(at)).overflow
