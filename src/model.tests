@@ -1,6 +1,10 @@
 // Compares the whole command with a slow model of the spec, which shares no code with it.
-import server/scenarios { run_command }
+import server/scenarios { CommandResult, run_command }
+import ./checker
 import ./main
+import ./plan
+import ./report
+import ./served
 
 // There are few prefixes, codes and chutes, so that they often overlap.
 table Prefix | written: Str | meant: Str | shown: Str {
@@ -52,10 +56,10 @@ fn Depot.ride(self, at: Name, passed: List<Name>) -> Text {
 
 fn Depot.row(self, code: Served) -> Text {
   winners = @winners(code)
-  first = winners.first() else return "{code.meant} NO RULE"
+  first = winners.first() else return "{code.meant.pad_end(18)}NO RULE"
   is_conflict = winners.any(rule => rule.chute != first.chute)
   chute: Text = if is_conflict { "IN CONFLICT" } else { @ride(first.chute, []) }
-  "{code.meant} {first.prefix.shown} {chute}"
+  "{code.meant.pad_end(10)}{first.prefix.shown.pad_end(8)}{chute}"
 }
 
 fn Depot.is_on_loop(self, start: Name) -> Bool {
@@ -81,77 +85,122 @@ fn Depot.plan_file(self) -> Text {
   file
 }
 
-// Returns the lines below a heading of the report, with single spaces between their words.
-fn entries(report: Str, heading: Str) -> List<Text> {
-  block = report.split_text("\n\n").first_where(text => text.starts_with(heading)) else return []
-  block.lines()[1..].map(line => line.words().list().join(" "))
+fn Depot.codes_file(self) -> Text { @served.map(code => code.written).join("\n") }
+
+fn Depot.full_names(self) -> List<Text> {
+  Name.all[..3].filter(name => @is_full[Int(name)]).map(name => "{name.name}")
 }
 
-fn expect_rules(depot: Depot, report: Str) -> Bool {
-  var invalid = List<Text>(), unused = List<Text>(), conflicts = Map<Text, List<Text>>()
-  for i, rule in depot.rules {
-    shown = "line {i + 1}: {rule.prefix.shown} -> {rule.chute.name}"
-    if not rule.is_valid() { invalid.push(shown) }
-    if not depot.served.any(code => depot.winners(code).has(rule)) {
-      reason = if not rule.is_valid() {
-        "its chute is unknown)"
-      } else if depot.served.any(code => rule.takes(code)) {
-        "always beaten by a longer prefix"
-      } else {
-        "matches no served code)"
-      }
-
-      unused.push("{shown} ({reason}")
+// Follows the chutes in the order they're declared, and shows each loop from where it's entered.
+fn Depot.loops(self) -> List<Text> {
+  var loops = List<List<Name>>()
+  for start in Name.all {
+    var way: List<Name> = [start]
+    for i in 0..3 {
+      way.push((@overflows.get(Int(way[i])) else break) else break)
     }
 
-    rivals = depot.rules.filter(other => other.is_valid() and other.prefix == rule.prefix)
+    names = Set.of(way.filter(name => @is_on_loop(name))).keys()
+    if names.size > 0 and not loops.any(shown => shown.has(names[0])) { loops.push(names) }
+  }
+
+  loops.map(names => (names + [names[0]]).map(name => name.name).join(" -> "))
+}
+
+// Returns why the rule never wins, or none if it does.
+fn Depot.why_unused(self, rule: ModelRule) -> Text? {
+  if not rule.is_valid() { return "its chute is unknown" }
+  winners = @served.filter(code => rule.takes(code)).flat_map(code => @winners(code))
+  if winners.has(rule) { return none }
+  first = winners.min_by(winner => winner.prefix.meant) else return "matches no served code"
+  "always beaten by a longer prefix, such as {first.prefix.shown}"
+}
+
+fn Depot.problems(self) -> Text {
+  var invalid = List<Text>(), unused = List<Text>(), conflicts = Map<Text, List<Text>>()
+  for i, rule in @rules {
+    shown = "line {i + 1}: {rule.prefix.shown} -> {rule.chute.name}"
+    if not rule.is_valid() { invalid.push(shown) }
+    if @why_unused(rule) is some(why) { unused.push("{shown} ({why})") }
+
+    rivals = @rules.filter(other => other.is_valid() and other.prefix == rule.prefix)
     if rule.is_valid() and rivals.any(other => other.chute != rule.chute) {
       conflicts.get_or_insert(rule.prefix.shown, []).push("{rule.chute.name} on line {i + 1}")
     }
   }
 
-  expect entries(report, "Invalid rules") == invalid
-  expect entries(report, "Rules that never win").map(entry => "{entry.cut(',').0}") == unused
-  expect entries(report, "Prefixes in conflict")
-    == conflicts.map((prefix, sides) => "{prefix} goes to {sides.join(", ")}")
-  invalid.is_empty() and unused.is_empty() and conflicts.is_empty()
+  var unknown = List<Text>()
+  for i, overflow in @overflows {
+    if overflow == :undeclared {
+      unknown.push("line {@rules.size + i + 1}: {Name.all[i].name} overflows to undeclared")
+    }
+  }
+
+  codes = Set.of(@served).keys()
+  uncovered = codes.filter(code => @winners(code).is_empty())
+  stranded = codes.filter(code => ["STUCK", "LOOP"].any(word => @row(code).contains(word)))
+  disputes = conflicts.map((prefix, sides) => "{prefix} goes to {sides.join(", ")}")
+  listing("Overflow loops", @loops())
+    + listing("Overflows to an unknown chute", unknown)
+    + listing("Invalid rules, which name an unknown chute", invalid)
+    + listing("Prefixes in conflict", disputes)
+    + listing("Codes with no rule", uncovered.map(code => "{code.meant}"))
+    + listing("Codes that only reach full chutes", stranded.map(code => "{code.meant}"))
+    + listing("Rules that never win", unused)
 }
 
-fn expect_codes(depot: Depot, report: Str) -> Bool {
-  codes = Set.of(depot.served).keys()
-  uncovered = codes.filter(code => depot.winners(code).is_empty())
-  stranded = codes.filter(code => ["STUCK", "LOOP"].any(word => depot.row(code).contains(word)))
-  expect entries(report, "Postcode") == codes.map(code => depot.row(code))
-  expect entries(report, "Codes with no rule") == uncovered.map(code => "{code.meant}")
-  expect entries(report, "Codes that only reach full") == stranded.map(code => "{code.meant}")
-  uncovered.is_empty() and stranded.is_empty()
+fn listing(heading: Str, entries: [Text]) -> Text {
+  if entries.is_empty() { "" } else { "\n{heading} ({entries.size}):\n  {entries.join("\n  ")}\n" }
 }
 
-fn expect_overflows(depot: Depot, report: Str) -> Bool {
-  // Each loop is shown with its first chute repeated at the end.
-  shown = entries(report, "Overflow loops")
-    .flat_map(entry => entry.split_text(" -> ").list()[1..].map(name => "{name}"))
-  on_loops = Name.all.filter(name => depot.is_on_loop(name))
-  expect shown.sorted() == on_loops.map(name => "{name.name}")
-
-  unknown_count = depot.overflows.count(next => next == :undeclared)
-  expect entries(report, "Overflows to an unknown").size == unknown_count
-  on_loops.is_empty() and unknown_count == 0
+fn Depot.expected(self) -> CommandResult {
+  rows = Set.of(@served).keys().map(code => "{@row(code)}\n").join("")
+  problems = @problems()
+  verdict = if problems.is_empty() { "No problems found." } else { "The plan has problems." }
+  CommandResult {
+    exit_code: if problems.is_empty() { 0 } else { 1 },
+    stdout: "Postcode  Prefix  Chute\n{rows}{problems}\n{verdict}\n",
+  }
 }
 
 test "the command agrees with the model" (depot: Depot) with scenarios {
-  var arguments = "plan -"
-  for i, is_full in depot.is_full {
-    if is_full { arguments.add(" --full {Name.all[i].name}") }
-  }
-
+  arguments = "plan -" + depot.full_names().map(name => " --full {name}").join("")
   scenarios.run(main.main, autostart: false, files: [("plan", depot.plan_file())], () => {
-    run = run_command(arguments, input: depot.served.map(code => code.written).join("\n"))
-    are_fine = [
-      expect_rules(depot, run.stdout),
-      expect_codes(depot, run.stdout),
-      expect_overflows(depot, run.stdout),
-    ]
-    expect run.exit_code == if are_fine.has(false) { 1 } else { 0 }
+    expect run_command(arguments, input: depot.codes_file()) == depot.expected()
+  })
+}
+
+// This needs no simulated machine, so even a quick run tries many depots.
+fn expect_report(depot: Depot) {
+  findings = checker.check(
+    plan.parse(depot.plan_file()),
+    served.parse(depot.codes_file()),
+    Set.of(depot.full_names()),
+  )
+  expect report.render(findings) == depot.expected().stdout
+}
+
+test "the report agrees with the model" (depot: Depot) { expect_report(depot) }
+
+// Generated depots are seldom sound, or have just one fault. The next two tests have plenty.
+test "every plan of two rules agrees with the model, for any two codes" {
+  expect_report(Depot {
+    rules: [
+      ModelRule { prefix: each(Prefix.all), chute: :a },
+      ModelRule { prefix: each(Prefix.all), chute: each(Name.a, :b, :undeclared) },
+    ],
+    overflows: [none; 3],
+    is_full: [false; 3],
+    served: [each(Served.all), each(Served.all)],
+  })
+}
+
+test "every way to link and fill three chutes agrees with the model" {
+  choices: [Name?; 5] = [none, :a, :b, :c, :undeclared]
+  expect_report(Depot {
+    rules: [ModelRule { prefix: :e, chute: :b }],
+    overflows: [each(choices), each(choices), each(choices)],
+    is_full: [each(false, true), each(false, true), each(false, true)],
+    served: [:first],
   })
 }
