@@ -58,6 +58,11 @@ fn parse_statement(text: Str) -> Statement {
 }
 
 pub fn parse(file: Str) -> Plan {
+  // No line is dropped, and none replaces another.
+  claim if succeeds {
+    result.chutes.size + result.rules.size == source.lines(file).size
+  }
+
   var plan = Plan { chutes: Map(), rules: [] }, mistakes = List<Mistake>()
   for line in source.lines(file) {
     statement = parse_statement(line.text) catch e {

@@ -6,8 +6,31 @@ const bad_code = "a postcode can only have the letters A to Z, digits, hyphens a
 
 // Returns each code once, in the order that they first appear.
 pub fn parse(file: Str) -> List<Code> {
+  claim fails == any line in source.lines(file) { postcode.parse(line.text) is none }
+  claim if succeeds { result.all_distinct(code => code) }
+  claim if succeeds {
+    every line in source.lines(file) {
+      postcode.parse(line.text) is some(code) and result.has(code)
+    }
+  }
+
+  claim if succeeds {
+    every code in result {
+      any line in source.lines(file) { postcode.parse(line.text) == code }
+    }
+  }
+
   var codes = Set<Code>(), mistakes = List<Mistake>()
-  for line in source.lines(file) {
+  lines = source.lines(file)
+  for at, line in lines {
+    invariant every done in lines[..at] {
+      if postcode.parse(done.text) is some(code) { codes.has(code) }
+    }
+
+    invariant every code in codes {
+      any done in lines[..at] { postcode.parse(done.text) == code }
+    }
+
     match postcode.parse(line.text) {
       some(code) => codes.add(code)
       none => mistakes.push(Mistake { line: line.number, message: bad_code })
