@@ -78,6 +78,20 @@ test "input that can't be checked exits with 2, and prints no report" with scena
   })
 }
 
+test "a byte order mark, as some editors write, is ignored" with scenarios {
+  with_tool(() => {
+    write_file("marked", "\u{feff}{plan_file}")
+    expect run_command("marked -", input: "\u{feff}N1 9GU") == lands("A")
+  })
+}
+
+test "CODES isn't read until PLAN is well formed" with scenarios {
+  with_tool(() => {
+    write_file("bad", "rule N")
+    expect run_command("bad missing") == refused(["bad:1: expected rule PREFIX -> CHUTE"])
+  })
+}
+
 test "a reader that goes away ends the tool with 141" with scenarios {
   with_tool(() => {
     process = start_command("plan codes")

@@ -25,6 +25,7 @@ test "malformed lines are refused" {
   ) fails :chute
   expect parse_statement(each("rule", "rule E1 A", "rule E1 ->", "rule E1 -> A # city")) fails :rule
   expect parse_statement(each("chute A,B", "chute A overflow B,C", "rule E1 -> \u{1b}")) fails :name
+  expect parse_statement("chute A,B overflow C") fails :name
   expect parse_statement(each("rule -> A", "rule E* -> A", "rule \"E1 -> A")) fails :prefix
 }
 
@@ -43,4 +44,27 @@ test "a damaged line is read or refused, and never dropped" (position: u8, damag
   file = chars.map(c => "{c}").join("")
   plan = parse(file) catch _ { return }
   expect plan.chutes.size + plan.rules.size == source.lines(file).size
+}
+
+test "a chute can't be declared twice, even in the same words" {
+  line = each("chute A\n", "chute A overflow B\n")
+  expect parse(line.repeat(2)) fails Mistakes {
+    all: [Mistake { line: 2, message: "chute A is already declared on line 1" }],
+  }
+}
+
+test "names that differ in case are different chutes" {
+  expect parse("chute A\nchute a").chutes.keys() == ["A", "a"]
+}
+
+test "any kind of space can come before, between or after the words of a line" {
+  gap = each("  ", "\t", "\u{a0}")
+  file = " # note\n \n chute A overflow B \n rule \"E1 \" -> A \n rule N1 9 -> B "
+  expect parse(file.replace(" ", gap)) == Plan {
+    chutes: Map.of_pairs([("A", Chute { line: 3, overflow: "B" })]),
+    rules: [
+      Rule { line: 4, prefix: "E1 ", chute: "A" },
+      Rule { line: 5, prefix: "N1 9", chute: "B" },
+    ],
+  }
 }

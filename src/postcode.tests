@@ -24,3 +24,18 @@ test "a prefix that's shown reads back the same" (written: Text, is_quoted: Bool
   prefix = parse_prefix(if is_quoted { "\"{written}\"" } else { written }) else return
   expect parse_prefix(show_prefix(prefix)) == prefix
 }
+
+test "of all ASCII characters, a code can only have letters, digits, hyphens and spaces" {
+  written = "E{Char(u8(each(0..128)))}1"
+  middle = written[1..2]
+  expected: Text? = if "ABCDEFGHIJKLMNOPQRSTUVWXYZ0123456789-".contains(middle.upper_ascii()) {
+    written.upper_ascii()
+  } else if " \t\n\u{b}\u{c}\r".contains(middle) {
+    "E 1"
+  } else {
+    none
+  }
+
+  expect parse(written) == expected
+  expect parse_prefix(written) == expected and parse_prefix("\"{written}\"") == expected
+}

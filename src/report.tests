@@ -96,3 +96,10 @@ test "a beaten rule names a prefix that beats it, whatever order the codes are i
 
     """
 }
+
+test "the prefix column fits a prefix and its quotes, unless that's very long" {
+  plan_file = "chute A\nrule N -> A\nrule \"00-950 \" -> A\nrule {"W".repeat(30)} -> A"
+  expect report_on(plan_file, ["N1", "00-950 1"]).lines()[1] == "N1        N          A"
+  expect report_on(plan_file, ["N1", "W".repeat(30)]).lines()[1]
+    == "N1                    N                     A"
+}
