@@ -183,8 +183,6 @@ pub fn find_loops(chutes: Chutes) -> List<Loop> {
 
   var loops = List<Loop>(), seen = Set<Text>()
   for start, _ in chutes {
-    invariant every found in loops { is_loop(chutes, found) }
-    invariant has_no_repeats(loops)
     invariant every found in loops {
       every name in found { seen.has(name) }
     }

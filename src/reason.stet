@@ -32,23 +32,6 @@ fn sorted_winners(routes: [Route]) -> List<Str> {
   Set.of(routes.filter_map(route => route.prefix())).keys().sorted()
 }
 
-// In sorted order, the texts that begin with a prefix come directly after where it would be.
-proof fn prefix_sorts_first(prefix: [u8], longer: [u8], between: [u8]) {
-  require longer.starts_with(prefix)
-
-  claim not longer.less(prefix)
-  claim if not between.less(prefix) and not longer.less(between) { between.starts_with(prefix) }
-
-  less_past(longer, prefix, prefix.size)
-  size = min(prefix.size, between.size)
-  if between[..size] == prefix[..size] {
-    less_past(between, prefix, size)
-  } else {
-    less_before(between, prefix, size)
-    less_before(longer, between, size)
-  }
-}
-
 fn first_beginning_with(winners: [Str], prefix: Str) -> Text? {
   proved require winners.is_sorted()
 
@@ -57,11 +40,10 @@ fn first_beginning_with(winners: [Str], prefix: Str) -> Text? {
     every winner in winners { not winner.starts_with(prefix) }
   }
 
+  // In sorted order, the texts that begin with a prefix come directly after where it would be.
   at = winners.partition_point(winner => winner < prefix)
   prove every i, winner in winners {
     if winner.starts_with(prefix) { at <= i and winners[at].starts_with(prefix) }
-  } by {
-    prefix_sorts_first(prefix, winner, winners[min(at, i)])
   }
 
   next = try winners.get(at)

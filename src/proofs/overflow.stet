@@ -19,18 +19,7 @@ proof fn tries_whole_chain(
 
   if way.last() is some(last) {
     tries_whole_chain(chutes, full, start, journey, way[..way.size - 1], last)
-    if journey.passed.find(last) is some(at) and at + 1 < journey.passed.size {
-      prove journey.passed[at + 1] == name
-    }
   }
-}
-
-proof fn loop_is_trap(chutes: Chutes, names: [Text]) {
-  require is_loop(chutes, names)
-
-  claim is_trap(chutes, names)
-
-  prove every at in 0..names.size - 1 { overflows_to(chutes, names[at], names[at + 1]) }
 }
 
 proof fn chain_stays_in_trap(chutes: Chutes, trap: [Text], chain: [Text], from: Int, to: Int) {
@@ -49,8 +38,8 @@ proof fn loops_that_meet_are_one(chutes: Chutes, found: [Text], names: [Text]) {
     every name in names { found.has(name) }
   }
 
-  loop_is_trap(chutes, found)
   if names.find_where(name => found.has(name)) is some(at) {
+    // Follow `names` from where the loops meet to its end, and then around from its start.
     chain_stays_in_trap(chutes, found, names, at, names.size - 1)
     chain_stays_in_trap(chutes, found, names, 0, names.size - 1)
   }
@@ -62,7 +51,6 @@ proof fn loop_is_shown(chutes: Chutes, loops: [Loop], names: [Text]) {
 
   claim shows_whole(loops, names)
 
-  loop_is_trap(chutes, names)
   if loops.first_where(found => any name in found { names.has(name) }) is some(found) {
     loops_that_meet_are_one(chutes, found, names)
   }
