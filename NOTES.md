@@ -10,23 +10,31 @@
    reported as invalid, and the valid one routes the code.
 4. **Do rules that tie "never win"?** Here, rules that share a code's longest valid prefix all count
    as winning it, whether they agree or conflict. So nobody is told to delete a rule that's needed.
+5. **Is an empty plan with no served codes fine?** Here it is, since nothing in it is wrong. So if both
+   files are empty by mistake, the command exits with 0.
 
 ## Rules that must always hold
 1. A code goes by the longest valid prefix that it begins with, whatever order the rules are in.
 2. A rule that names an unknown chute is reported, and never routes a parcel.
 3. Equal prefixes that disagree are reported, and neither is quietly picked.
-4. The codes listed as having no rule, and the rules listed as never winning, are exactly those.
-5. Every overflow loop is shown, even if no chute is full, and nothing else is called a loop.
+4. The lists of codes with no rule, codes that only reach full chutes, unknown overflows and rules
+   that never win are exact, and the reason given for a rule that never wins is true.
+5. Every overflow loop is shown once, with each of its chutes once, even if no chute is full. Nothing
+   else is called a loop.
 6. A parcel lands in the first chute with room along its overflow chain, and never in a full one.
-7. A plan is never called fine while a served code has nowhere to land.
+7. A plan is called fine, with exit code 0, exactly when it has none of these problems. So it's never
+   called fine while a served code has nowhere to land.
 
 ## Other rules that a user would notice
 - Codes are shown in the order of their file. One that's served twice is shown once.
 - An invalid rule is also listed as never winning, and its codes fall to a shorter valid prefix.
+- If several prefixes beat a rule, the one named after "such as" is the first in ASCII order.
 - A conflict is reported even if no served code meets it. Repeating a rule isn't a problem.
 - A loop is shown without the chutes that only lead into it. A chute that overflows to itself is one.
+- Loops are found by following the chutes in the order they're declared, and each is shown from the
+  chute where it's first entered.
 - Declaring a chute twice is a malformed line, even if the two agree.
 - All the malformed lines of a file are reported together. CODES isn't read until PLAN is well formed.
-- Naming an unknown chute in `--full` is refused, with exit code 2.
+- Spaces around a name in `--full` are ignored. An unknown or empty name is refused, with exit code 2.
 - A comment needs a line of its own, since `#` may be part of a chute's name.
 - The words `chute`, `overflow` and `rule` may be in any case. Lines may end in LF, CR LF or CR.

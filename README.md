@@ -75,14 +75,34 @@ These are proved of the findings, for any plan, served codes and full chutes, on
 - The rules listed as conflicting are exactly the valid ones whose equal prefixes disagree, and a
   code that such a prefix wins is given no chute.
 - The codes listed as having no rule, and the rules listed as never winning, are exactly those.
-- Every loop that's listed is real, and wherever parcels could ride forever, a loop is listed.
-- A parcel lands in the first chute with room along its overflow chain, if there is one. Following
-  the chain always ends.
-- A plan isn't judged fine while a served code has nowhere to land.
+- The reason found for a rule that never wins is true. A prefix that's said to beat it is longer,
+  and wins a served code that the rule matches.
+- Every overflow loop is listed once, with each of its chutes once, and nothing else is called a
+  loop. Wherever parcels could ride forever, a loop is listed.
+- The overflows listed as unknown are exactly those that name no chute, each once and with its line.
+- A parcel lands in the first chute with room along its overflow chain, if there is one. The codes
+  listed as only reaching full chutes are exactly those whose chain has none.
+- A plan is judged fine exactly when every served code lands, every rule is valid and wins some
+  served code, no prefixes conflict, every overflow names a chute, and there's no loop.
+- Working out the findings always ends, and can't crash unless memory runs out.
 
-These are only tested: reading the files and the command line, the handling of case and spaces,
-turning the findings into the printed report and the exit code, the reason given for a rule that
-never wins, that each loop is listed only once, and the lists of unknown overflows and of codes that
-only reach full chutes. One test compares the whole command with a separate model on generated plans.
+These are proved of the rest of the command:
+- Once a file has been split into lines, without its comments and blanks, no line is dropped. CODES
+  is refused just if a line isn't a postcode, and otherwise gives each of its codes once and no
+  others. A PLAN that's accepted has as many chutes and rules as it has lines.
+- The full chutes are exactly those that `--full` names, ignoring spaces around a name. The names
+  are refused just if one of them isn't a chute.
+- Once a plan has been checked, the report is printed and ends with the verdict, and the exit code
+  is 0 if the plan is fine and 1 if it isn't. If writing the report fails, it's 3. (A closed pipe,
+  as after `| head`, ends the command with 141 instead, which is only tested.)
+
+These are only tested:
+- Reading the command line and the files, splitting them into lines, what each line means, the
+  handling of case and spaces, and the messages for bad input.
+- The wording of the report above its last line: that each finding is printed, under the right
+  heading and in what order.
+
+The tests compare the whole report with a separate model's, on generated plans, on pairs of rules
+with overlapping prefixes, and on every way to link and fill three chutes.
 
 test/large.sh runs 1.8 million codes against 149,000 rules, which takes about 3 seconds and 500 MB.
