@@ -99,3 +99,27 @@ test "a reader that goes away ends the tool with 141" with scenarios {
     expect process.wait_for_exit(1m) == 141
   })
 }
+
+// Word processors write these two for a line break that's typed with Shift and Return.
+test "a code after a soft line break is checked on its own" with scenarios {
+  soft = each("\u{2028}", "\u{b}")
+  with_tool(() => {
+    expect run_command("plan -", input: "N1 9GU{soft}M1 1AE\n") == CommandResult {
+      exit_code: 1,
+      stdout: "Postcode  Prefix  Chute\nN1 9GU    N       A\nM1 1AE            NO RULE\n\n"
+        + "Codes with no rule (1):\n  M1 1AE\n\nThe plan has problems.\n",
+    }
+  })
+}
+
+test "a comment doesn't hide the chute after a soft line break" with scenarios {
+  soft = each("\u{2028}", "\u{b}")
+  with_tool(() => {
+    write_file("late", "{plan_file}# Late shift{soft}chute L overflow L\n")
+    expect run_command("late codes") == CommandResult {
+      exit_code: 1,
+      stdout: "Postcode  Prefix  Chute\nN1 9GU    N       A\n\n"
+        + "Overflow loops (1):\n  L -> L\n\nThe plan has problems.\n",
+    }
+  })
+}
