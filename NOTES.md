@@ -37,4 +37,6 @@
 - All the malformed lines of a file are reported together. CODES isn't read until PLAN is well formed.
 - Spaces around a name in `--full` are ignored. An unknown or empty name is refused, with exit code 2.
 - A comment needs a line of its own, since `#` may be part of a chute's name.
-- The words `chute`, `overflow` and `rule` may be in any case. Lines may end in LF, CR LF or CR.
+- The words `chute`, `overflow` and `rule` may be in any case.
+- Lines may end in LF, CR LF or CR, or in any other Unicode line break (VT, FF, NEL, LS or PS). Line
+  numbers only count the first three, as most text editors do.

@@ -7,15 +7,22 @@ pub data Mistake { line: Int, message: Text }
 // The failure of a parser. It has all of a file's mistakes, so that they can be mended at once.
 pub data Mistakes { all: List<Mistake> }
 
+// Unicode's line breaks other than LF and CR: vertical tab, form feed, next line, and the line and
+// paragraph separators.
+fn is_rare_break(c: Char) -> Bool { c is '\u{b}' | '\u{c}' | '\u{85}' | '\u{2028}' | '\u{2029}' }
+
 // Returns the lines that aren't blank or comments, trimmed.
 pub fn lines(file: Str) -> List<Line> {
   // A lone CR ends a line too. Otherwise a comment could swallow the rest of such a file.
   unified = file.replace("\r\n", "\n").replace("\r", "\n")
   var kept = List<Line>()
   for index, line in unified.lines() {
-    text = unicode.trim(line)
-    if not text.is_empty() and not text.starts_with("#") {
-      kept.push(Line { number: index + 1, text })
+    // So does a rare break. It isn't counted, since most text editors don't count it.
+    for piece in unicode.split_where(line, is_rare_break) {
+      text = unicode.trim(piece)
+      if not text.is_empty() and not text.starts_with("#") {
+        kept.push(Line { number: index + 1, text })
+      }
     }
   }
 
@@ -26,4 +33,9 @@ test "comments and blank lines are skipped, but counted" {
   end = each("\n", "\r\n", "\r")
   expect lines("\u{feff}# top{end} a {end}{end}  # more{end}b # c")
     == [Line { number: 2, text: "a" }, Line { number: 5, text: "b # c" }]
+}
+
+test "a rare break ends a line, but doesn't change the numbers of the lines" {
+  expect lines("a\u{2028}b\n\u{c}\nc")
+    == [Line { number: 1, text: "a" }, Line { number: 1, text: "b" }, Line { number: 3, text: "c" }]
 }
