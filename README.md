@@ -84,7 +84,7 @@ These are proved of the findings, for any plan, served codes and full chutes, on
   listed as only reaching full chutes are exactly those whose chain has none.
 - A plan is judged fine exactly when every served code lands, every rule is valid and wins some
   served code, no prefixes conflict, every overflow names a chute, and there's no loop.
-- Working out the findings always ends, and can't crash unless memory runs out.
+- Working out the findings and wording the report always end, and can't crash unless memory runs out.
 
 These are proved of the rest of the command:
 - Once a file has been split into lines, without its comments and blanks, no line is dropped. CODES

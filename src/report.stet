@@ -75,6 +75,10 @@ fn section(title: Str, entries: [Text]) -> Text {
 }
 
 pub fn render(findings: Findings) -> Text {
+  proved require every names in findings.loops { not names.is_empty() }
+
+  claim terminates
+  claim never panics
   claim if findings.is_fine() {
     result.ends_with("\nNo problems found.\n")
   } else {
