@@ -43,7 +43,8 @@ fn ModelRule.takes(self, code: Served) -> Bool {
 
 fn Depot.winners(self, code: Served) -> List<ModelRule> {
   matching = @rules.filter(rule => rule.takes(code))
-  matching.filter(rule => matching.all(other => other.prefix.meant.size <= rule.prefix.meant.size))
+  longest = matching.map(rule => rule.prefix.meant.size).max()
+  matching.filter(rule => rule.prefix.meant.size == longest)
 }
 
 fn Depot.ride(self, at: Name, passed: List<Name>) -> Text {
@@ -110,7 +111,8 @@ fn Depot.loops(self) -> List<Text> {
 // Returns why the rule never wins, or none if it does.
 fn Depot.why_unused(self, rule: ModelRule) -> Text? {
   if not rule.is_valid() { return "its chute is unknown" }
-  winners = @served.filter(code => rule.takes(code)).flat_map(code => @winners(code))
+  codes = Set.of(@served).keys()
+  winners = codes.filter(code => rule.takes(code)).flat_map(code => @winners(code))
   if winners.has(rule) { return none }
   first = winners.min_by(winner => winner.prefix.meant) else return "matches no served code"
   "always beaten by a longer prefix, such as {first.prefix.shown}"
