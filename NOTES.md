@@ -4,6 +4,8 @@
 1. **Does the space inside a postcode count?** The spec leaves it to the builder. Here it does,
    because without it `E1 1AA` would begin with `E11` and go down another district's chute. The
    price is that `E11AA` isn't the same code as `E1 1AA`, so both files have to space codes alike.
+   Nothing warns if they don't: `E11AA` goes down E11's chute, and the plan can still be called fine.
+   Likewise a bare district `E1` doesn't match `"E1 "`. A warning would need the codes' format.
 2. **Where does a code go if its longest prefix is in conflict?** Here, nowhere: it's shown as a
    conflict. Picking one rule would depend on their order, and a shorter prefix mustn't win.
 3. **Does an invalid rule conflict with a valid one that has the same prefix?** Here it doesn't. It's
@@ -11,7 +13,12 @@
 4. **Do rules that tie "never win"?** Here, rules that share a code's longest valid prefix all count
    as winning it, whether they agree or conflict. So nobody is told to delete a rule that's needed.
 5. **Is an empty plan with no served codes fine?** Here it is, since nothing in it is wrong. So if both
-   files are empty by mistake, the command exits with 0.
+   files are empty by mistake, the command exits with 0, as it does if the plan only has chutes. (With
+   any rule, it exits with 1.) The alternative is to refuse a list that has no codes, with exit code 2.
+6. **Should a line that looks like several codes be refused?** Here it isn't, since the spec gives
+   postcodes no shape or length. So `N1 9GU M1 1AE`, with a space or a tab between the two, is one
+   code that goes by `N`, and nothing says that `M1 1AE` has no rule. The alternative is to refuse a
+   code with a tab or a second gap in it, which would also refuse codes that are written that way.
 
 ## Rules that must always hold
 1. A code goes by the longest valid prefix that it begins with, whatever order the rules are in.

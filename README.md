@@ -45,7 +45,8 @@ It also reports overflows to an unknown chute, and codes that only reach full ch
 ## The files
 Both are UTF-8 text. Blank lines are skipped, and so are lines that begin with `#`.
 
-**CODES** has one postcode on each line. Pass `-` to read it from standard input.
+**CODES** has one postcode on each line. Two on a line, with spaces or tabs between them, are read as
+one long code. Pass `-` to read it from standard input.
 
 **PLAN** has these lines, in any order:
 
@@ -103,6 +104,8 @@ These are only tested:
   heading and in what order.
 
 The tests compare the whole report with a separate model's, on generated plans, on pairs of rules
-with overlapping prefixes, and on every way to link and fill three chutes.
+with overlapping prefixes, and on every way to link and fill three chutes. They also read generated
+files with every kind of space and line break.
 
 test/large.sh runs 1.8 million codes against 149,000 rules, which takes about 3 seconds and 500 MB.
+Each full chute that a code passes adds to that: if every code passes 20, it takes nearly 4 GB.
