@@ -2,6 +2,10 @@
 import server/scenarios { CommandResult, run_command, start_command, write_file }
 
 const plan_file = "chute A overflow B\nchute B overflow C\nchute C\nrule N -> A\n"
+const north = "chute North\nrule N -> North\n"
+
+const bad_code = "a postcode can only have the letters A to Z, digits, hyphens and spaces"
+const several_codes = "put one postcode on each line, with one space in it at most"
 
 fn with_tool(scene: fn()) {
   scenarios.run(main, autostart: false, files: [("plan", plan_file), ("codes", "n1 9gu\n")], scene)
@@ -68,8 +72,7 @@ test "input that can't be checked exits with 2, and prints no report" with scena
       "bad:3: expected rule PREFIX -> CHUTE",
     ])
 
-    expect run_command("plan -", input: "N1\nN2;N3")
-      == refused(["-:2: a postcode can only have the letters A to Z, digits, hyphens and spaces"])
+    expect run_command("plan -", input: "N1\nN2;N3") == refused(["-:2: {bad_code}"])
     expect run_command("plan binary") == refused(["binary: the text isn't UTF-8"])
     expect run_command("plan missing") == refused(["missing: no such file or folder"])
     expect run_command("plan codes --full A,b")
@@ -120,6 +123,34 @@ test "a comment doesn't hide the chute after a soft line break" with scenarios {
       exit_code: 1,
       stdout: "Postcode  Prefix  Chute\nN1 9GU    N       A\n\n"
         + "Overflow loops (1):\n  L -> L\n\nThe plan has problems.\n",
+    }
+  })
+}
+
+test "a line with a second code on it is refused" with scenarios {
+  gap = each(" ", "\t")
+  with_tool(() => {
+    write_file("north", north)
+    write_file("pasted", "N2 0AA\nN1 9GU{gap}M1 1AE\n")
+    expect run_command("north pasted") == refused(["pasted:2: {several_codes}"])
+  })
+}
+
+test "a tab inside a code is reported with the file's other malformed lines" with scenarios {
+  with_tool(() => {
+    write_file("berlin", "chute Berlin\nrule 10 -> Berlin\n")
+    write_file("pasted", "1011?\n# pasted\n10115\t20095\n")
+    expect run_command("berlin pasted")
+      == refused(["pasted:1: {bad_code}", "pasted:3: {several_codes}"])
+  })
+}
+
+test "a code may have one wide gap and tabs around it, and a prefix a tab inside" with scenarios {
+  with_tool(() => {
+    write_file("wide", "{north}chute East\nrule E1\t6 -> East\nrule 114 -> East\n")
+    expect run_command("wide -", input: "\tn1   9gu\t\nE1 6AN \n114 55\n") == CommandResult {
+      stdout: "Postcode  Prefix  Chute\nN1 9GU    N       North\nE1 6AN    E1 6    East\n"
+        + "114 55    114     East\n\nNo problems found.\n",
     }
   })
 }
