@@ -3,6 +3,7 @@
 import unicode
 import ./plan
 import ./served
+import ./source { Mistake, Mistakes }
 
 // These come from Unicode's tables, and not from the parser's list. Whitespace either leaves a gap
 // in a line or ends it.
@@ -52,7 +53,9 @@ fn expect_just_the_entries(lines: [Written]) {
     }
   }
 
-  expect served.parse(file_of(lines, i => "N{i} 9GU")).map(code => "{code}") == codes
+  // A tab can go around a code, but not inside it.
+  codes_file = file_of(lines, i => "N{i} 9GU").replace("\t9GU", " 9GU")
+  expect served.parse(codes_file).map(code => "{code}") == codes
   expect plan.parse(file_of(lines, i => "chute C{i}")).chutes.keys() == names
   expect plan.parse(file_of(lines, i => "rule N{i} 9GU -> A")).rules.map(rule => "{rule.prefix}")
     == codes
@@ -69,4 +72,46 @@ test "every line break ends every kind of line, and no gap does" {
     Written { kind: each(Kind.all), gap, end },
     Written { kind: :entry, gap, end },
   ])
+}
+
+// A run of spaces, as positions in `gaps`.
+type Run = List<u8> where it.size > 0
+
+// A line of CODES that has one word more than it has runs inside it.
+data Spaced { before: List<u8>, inside: List<Run>, after: List<u8> }
+
+fn spaces(run: [u8]) -> Text { run.map(gap => "{gaps[Int(gap) % gaps.size]}").join("") }
+
+fn expect_one_code_on_each_line(lines: [Spaced]) {
+  message = "put one postcode on each line, with one space in it at most"
+  var file = "", codes = List<Text>(), mistakes = List<Mistake>()
+  for i, line in lines {
+    rest = line.inside.map(run => "{spaces(run)}9GU").join("")
+    file.add("{spaces(line.before)}N{i}{rest}{spaces(line.after)}\n")
+    match line.inside {
+      [] => codes.push("N{i}")
+      [run] if not spaces(run).contains("\t") => codes.push("N{i} 9GU")
+      else => mistakes.push(Mistake { line: i + 1, message })
+    }
+  }
+
+  if mistakes.is_empty() {
+    expect served.parse(file).map(code => "{code}") == codes
+  } else {
+    expect served.parse(file) fails Mistakes { all: mistakes }
+  }
+}
+
+test "just the lines with a tab or a second gap inside are refused" (lines: List<Spaced>) {
+  expect_one_code_on_each_line(lines)
+}
+
+test "any two spaces make one gap if they touch, and two if they don't" {
+  first = u8(each(0..gaps.size))
+  second = u8(each(0..gaps.size))
+  expect_one_code_on_each_line([
+    Spaced { before: [first], inside: [[first, second]], after: [second] },
+  ])
+
+  expect_one_code_on_each_line([Spaced { before: [], inside: [[first], [second]], after: [] }])
 }

@@ -4,9 +4,21 @@ import ./source { Mistake, Mistakes }
 
 const bad_code = "a postcode can only have the letters A to Z, digits, hyphens and spaces"
 
+// Whether a trimmed line has a tab or a second gap, and so may hold more than one code.
+spec fn is_crowded(chars: [Char]) -> Bool {
+  chars.has('\t') or any middle in 0..chars.size {
+    not chars[middle].is_space()
+      and (any c in chars[..middle] { c.is_space() })
+      and (any c in chars[middle..] { c.is_space() })
+  }
+}
+
 // Returns each code once, in the order that they first appear.
 pub fn parse(file: Str) -> List<Code> {
-  claim fails == any line in source.lines(file) { postcode.parse(line.text) is none }
+  claim fails == any line in source.lines(file) {
+    is_crowded(line.text.char_list()) or postcode.parse(line.text) is none
+  }
+
   claim if succeeds { result.all_distinct(code => code) }
   claim if succeeds {
     every line in source.lines(file) {
