@@ -45,8 +45,12 @@ It also reports overflows to an unknown chute, and codes that only reach full ch
 ## The files
 Both are UTF-8 text. Blank lines are skipped, and so are lines that begin with `#`.
 
-**CODES** has one postcode on each line. Two on a line, with spaces or tabs between them, are read as
-one long code. Pass `-` to read it from standard input.
+**CODES** has one postcode on each line. Pass `-` to read it from standard input.
+
+A gap is a run of spaces of any kind inside a line. A line of CODES is malformed if it has more than
+one gap, or a tab in its gap, so `N1 9GU M1 1AE` is refused. **Two codes with only one gap between
+them are still read as one,** since `10115 20095` can't be told from a code such as `114 55`. The
+second of them isn't checked.
 
 **PLAN** has these lines, in any order:
 
@@ -89,8 +93,9 @@ These are proved of the findings, for any plan, served codes and full chutes, on
 
 These are proved of the rest of the command:
 - Once a file has been split into lines, without its comments and blanks, no line is dropped. CODES
-  is refused just if a line isn't a postcode, and otherwise gives each of its codes once and no
-  others. A PLAN that's accepted has as many chutes and rules as it has lines.
+  is malformed just if a line has a tab or a second gap inside it, or isn't a postcode. Otherwise it
+  gives each of its codes once and no others. A PLAN that's accepted has as many chutes and rules as
+  it has lines.
 - The full chutes are exactly those that `--full` names, ignoring spaces around a name. The names
   are refused just if one of them isn't a chute.
 - Once a plan has been checked, the report is printed and ends with the verdict, and the exit code
@@ -99,7 +104,7 @@ These are proved of the rest of the command:
 
 These are only tested:
 - Reading the command line and the files, splitting them into lines, what each line means, the
-  handling of case and spaces, and the messages for bad input.
+  rest of the handling of case and spaces, and the messages for bad input.
 - The wording of the report above its last line: that each finding is printed, under the right
   heading and in what order.
 

@@ -3,6 +3,7 @@ import ./postcode { Code }
 import ./source { Mistake, Mistakes }
 
 const bad_code = "a postcode can only have the letters A to Z, digits, hyphens and spaces"
+const several_codes = "put one postcode on each line, with one space in it at most"
 
 // Whether a trimmed line has a tab or a second gap, and so may hold more than one code.
 spec fn is_crowded(chars: [Char]) -> Bool {
@@ -11,6 +12,16 @@ spec fn is_crowded(chars: [Char]) -> Bool {
       and (any c in chars[..middle] { c.is_space() })
       and (any c in chars[middle..] { c.is_space() })
   }
+}
+
+// From a line's first space to its last, there can only be more spaces, and none can be a tab.
+fn may_hold_several(text: Str) -> Bool {
+  claim result == is_crowded(text.char_list())
+
+  chars = text.char_list()
+  first = chars.find_where(c => c.is_space()) else return false
+  last = chars.find_last_where(c => c.is_space()) else return false
+  chars[first..=last].any(c => c == '\t' or not c.is_space())
 }
 
 // Returns each code once, in the order that they first appear.
@@ -35,12 +46,23 @@ pub fn parse(file: Str) -> List<Code> {
   var codes = Set<Code>(), mistakes = List<Mistake>()
   lines = source.lines(file)
   for at, line in lines {
-    invariant every done in lines[..at] {
-      if postcode.parse(done.text) is some(code) { codes.has(code) }
+    invariant mistakes.is_empty() == every done in lines[..at] {
+      not is_crowded(done.text.char_list()) and postcode.parse(done.text) is not none
+    }
+
+    invariant if mistakes.is_empty() {
+      every done in lines[..at] {
+        if postcode.parse(done.text) is some(code) { codes.has(code) }
+      }
     }
 
     invariant every code in codes {
       any done in lines[..at] { postcode.parse(done.text) == code }
+    }
+
+    if may_hold_several(line.text) {
+      mistakes.push(Mistake { line: line.number, message: several_codes })
+      continue
     }
 
     match postcode.parse(line.text) {
@@ -60,4 +82,8 @@ test "every bad line is reported" {
   expect parse("E1?\nE2\nE3,E4") fails Mistakes {
     all: [Mistake { line: 1, message: bad_code }, Mistake { line: 3, message: bad_code }],
   }
+}
+
+test "a list on one line is reported once, as several codes, whatever else is in it" {
+  expect parse("E1, E2, E3") fails Mistakes { all: [Mistake { line: 1, message: several_codes }] }
 }
