@@ -6,6 +6,7 @@ const north = "chute North\nrule N -> North\n"
 
 const bad_code = "a postcode can only have the letters A to Z, digits, hyphens and spaces"
 const several_codes = "put one postcode on each line, with one space in it at most"
+const no_codes = "the list has no postcodes"
 
 fn with_tool(scene: fn()) {
   scenarios.run(main, autostart: false, files: [("plan", plan_file), ("codes", "n1 9gu\n")], scene)
@@ -151,6 +152,38 @@ test "a code may have one wide gap and tabs around it, and a prefix a tab inside
     expect run_command("wide -", input: "\tn1   9gu\t\nE1 6AN \n114 55\n") == CommandResult {
       stdout: "Postcode  Prefix  Chute\nN1 9GU    N       North\nE1 6AN    E1 6    East\n"
         + "114 55    114     East\n\nNo problems found.\n",
+    }
+  })
+}
+
+test "a list with no postcodes is refused, whatever the plan holds" with scenarios {
+  sort_plan = each("chute North\n", north, "")
+  list = each("", "# served codes\n\n  \n")
+  with_tool(() => {
+    write_file("north", sort_plan)
+    write_file("export", list)
+    expect run_command("north export") == refused(["export: {no_codes}"])
+    expect run_command("north -", input: list) == refused(["-: {no_codes}"])
+  })
+}
+
+test "a list is only called empty if nothing else is wrong with the input" with scenarios {
+  with_tool(() => {
+    write_file("bad", "rule N")
+    expect run_command("bad -", input: "") == refused(["bad:1: expected rule PREFIX -> CHUTE"])
+    expect run_command("plan - --full X", input: "")
+      == refused([`--full: the plan has no chute named "X"`])
+    expect run_command("plan -", input: "N1?") == refused(["-:1: {bad_code}"])
+  })
+}
+
+test "an empty plan is checked, and leaves every code with no rule" with scenarios {
+  with_tool(() => {
+    write_file("empty", "")
+    expect run_command("empty codes") == CommandResult {
+      exit_code: 1,
+      stdout: "Postcode  Prefix  Chute\nN1 9GU            NO RULE\n\n"
+        + "Codes with no rule (1):\n  N1 9GU\n\nThe plan has problems.\n",
     }
   })
 }
