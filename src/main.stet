@@ -81,6 +81,9 @@ fn main() -> u8 {
   claim after checker.check returned findings { report.render(findings) called }
   claim every report.render(_) returned text { result == 3 or io.printed() == text.bytes }
 
+  // There's never a verdict on a plan that no code was tried on.
+  claim before report.render(findings) { not findings.routes.is_empty() }
+
   // Apart from --help and a wrong command line, a run that checks nothing exits with 2.
   claim cli.read failed or checker.check called or (result == 2 and io.with_stdout never called)
 

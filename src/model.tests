@@ -155,7 +155,7 @@ fn listing(heading: Str, entries: [Text]) -> Text {
   if entries.is_empty() { "" } else { "\n{heading} ({entries.size}):\n  {entries.join("\n  ")}\n" }
 }
 
-fn Depot.expected(self) -> CommandResult {
+fn Depot.checked(self) -> CommandResult {
   rows = Set.of(@served).keys().map(code => "{@row(code)}\n").join("")
   problems = @problems()
   verdict = if problems.is_empty() { "No problems found." } else { "The plan has problems." }
@@ -163,6 +163,11 @@ fn Depot.expected(self) -> CommandResult {
     exit_code: if problems.is_empty() { 0 } else { 1 },
     stdout: "Postcode  Prefix  Chute\n{rows}{problems}\n{verdict}\n",
   }
+}
+
+fn Depot.expected(self) -> CommandResult {
+  if not @served.is_empty() { return @checked() }
+  CommandResult { exit_code: 2, stderr: "chutecheck: -: the list has no postcodes\n" }
 }
 
 test "the command agrees with the model" (depot: Depot) with scenarios {
@@ -179,7 +184,7 @@ fn expect_report(depot: Depot) {
     served.parse(depot.codes_file()),
     Set.of(depot.full_names()),
   )
-  expect report.render(findings) == depot.expected().stdout
+  expect report.render(findings) == depot.checked().stdout
 }
 
 test "the report agrees with the model" (depot: Depot) { expect_report(depot) }
