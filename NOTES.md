@@ -12,9 +12,6 @@
    reported as invalid, and the valid one routes the code.
 4. **Do rules that tie "never win"?** Here, rules that share a code's longest valid prefix all count
    as winning it, whether they agree or conflict. So nobody is told to delete a rule that's needed.
-5. **Is an empty plan with no served codes fine?** Here it is, since nothing in it is wrong. So if both
-   files are empty by mistake, the command exits with 0, as it does if the plan only has chutes. (With
-   any rule, it exits with 1.) The alternative is to refuse a list that has no codes, with exit code 2.
 
 ## Rules that must always hold
 1. A code goes by the longest valid prefix that it begins with, whatever order the rules are in.
@@ -27,7 +24,8 @@
 6. A parcel lands in the first chute with room along its overflow chain, and never in a full one.
 7. A plan is called fine, with exit code 0, exactly when it has none of these problems. So it's never
    called fine while a served code has nowhere to land.
-8. A report is only printed if CODES has no line with a tab or a second gap inside its code.
+8. A report is only printed if CODES has at least one postcode, and no line with a tab or a second
+   gap inside its code.
 
 ## Other rules that a user would notice
 - Codes are shown in the order of their file. One that's served twice is shown once.
@@ -39,6 +37,8 @@
   chute where it's first entered.
 - Declaring a chute twice is a malformed line, even if the two agree.
 - All the malformed lines of a file are reported together. CODES isn't read until PLAN is well formed.
+- Mistakes in PLAN come first, then those in `--full`, then those in CODES. A list that only has
+  malformed lines is refused for those, and not for having no postcodes.
 - A line of CODES that has both a forbidden gap and a forbidden character is reported for the gap.
 - Spaces around a name in `--full` are ignored. An unknown or empty name is refused, with exit code 2.
 - A comment needs a line of its own, since `#` may be part of a chute's name.

@@ -39,13 +39,14 @@ It also reports overflows to an unknown chute, and codes that only reach full ch
 |-|-|
 | 0 | No problems were found. |
 | 1 | The report lists problems. |
-| 2 | Nothing was checked, because of a wrong argument, an unreadable file or a malformed line. |
+| 2 | Nothing was checked, because of a wrong argument, an unreadable file, a malformed line or a list with no postcodes. |
 | 3 | The report couldn't be written. |
 
 ## The files
 Both are UTF-8 text. Blank lines are skipped, and so are lines that begin with `#`.
 
-**CODES** has one postcode on each line. Pass `-` to read it from standard input.
+**CODES** has one postcode on each line. Pass `-` to read it from standard input. A list with no
+postcodes is refused, since that means that an export failed.
 
 A gap is a run of spaces of any kind inside a line. A line of CODES is malformed if it has more than
 one gap, or a tab in its gap, so `N1 9GU M1 1AE` is refused. **Two codes with only one gap between
@@ -60,7 +61,8 @@ second of them isn't checked.
 | `chute North overflow Spare` | There's a chute named North, and Spare takes its parcels when it's full. |
 | `rule N1 -> North` | Codes that begin with N1 go to North, unless a longer prefix matches. |
 
-A chute's name is one word with no comma, and its case matters.
+A chute's name is one word with no comma, and its case matters. An empty plan is checked, and leaves
+every code with no rule.
 
 Postcodes and prefixes are made of the letters A to Z, digits, hyphens and spaces. Case is ignored,
 spaces at either end are dropped, and several spaces count as one. **A space inside a code counts,**
@@ -98,6 +100,7 @@ These are proved of the rest of the command:
   it has lines.
 - The full chutes are exactly those that `--full` names, ignoring spaces around a name. The names
   are refused just if one of them isn't a chute.
+- There's no report unless at least one postcode was checked.
 - Once a plan has been checked, the report is printed and ends with the verdict, and the exit code
   is 0 if the plan is fine and 1 if it isn't. If writing the report fails, it's 3. (A closed pipe,
   as after `| head`, ends the command with 141 instead, which is only tested.)

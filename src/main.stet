@@ -6,6 +6,7 @@ import io
 import unicode
 import ./checker
 import ./plan { Plan }
+import ./postcode { Code }
 import ./report
 import ./served
 import ./source
@@ -30,6 +31,16 @@ fn load<T: Owned>(name: Str, path: Path?, parse: fn(Str) -> T fails source.Mista
   parse(text) catch e {
     fail BadInput { messages: e.all.map(mistake => "{name}:{mistake.line}: {mistake.message}") }
   }
+}
+
+// An empty list is refused, since it means that an export failed, and any verdict would mislead.
+fn load_codes(file: cli.FileOrDash) -> List<Code> {
+  codes = load(file.text(), file.path(), served.parse)
+  if codes.is_empty() {
+    fail BadInput { messages: ["{file.text()}: the list has no postcodes"] }
+  }
+
+  codes
 }
 
 // Whether --full gives this name, between commas and with or without spaces around it.
@@ -65,7 +76,7 @@ fn check_files(options: Options) -> checker.Findings {
 
   sort_plan = load(options.plan.text(), options.plan.path(), plan.parse)
   full = full_chutes(sort_plan, options.full)
-  codes = load(options.codes.text(), options.codes.path(), served.parse)
+  codes = load_codes(options.codes)
   checker.check(sort_plan, codes, full)
 }
 
@@ -93,7 +104,8 @@ fn main() -> u8 {
     return 2
   }
 
-  io.with_stdout(add => add(report.render(findings))) catch e {
+  rendered = report.render(findings)
+  io.with_stdout(add => add(rendered)) catch e {
     return io.report(3, "chutecheck: the report is incomplete: {e}")
   }
 
