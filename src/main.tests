@@ -3,6 +3,7 @@ import server/scenarios { CommandResult, run_command, start_command, write_file 
 
 const plan_file = "chute A overflow B\nchute B overflow C\nchute C\nrule N -> A\n"
 const north = "chute North\nrule N -> North\n"
+const mark = "\u{feff}"  // A byte order mark.
 
 const bad_code = "a postcode can only have the letters A to Z, digits, hyphens and spaces"
 const several_codes = "put one postcode on each line, with one space in it at most"
@@ -185,5 +186,37 @@ test "an empty plan is checked, and leaves every code with no rule" with scenari
       stdout: "Postcode  Prefix  Chute\nN1 9GU            NO RULE\n\n"
         + "Codes with no rule (1):\n  N1 9GU\n\nThe plan has problems.\n",
     }
+  })
+}
+
+test "files that each began with a byte order mark are checked once they're joined" with scenarios {
+  with_tool(() => {
+    write_file(
+      "plans",
+      "{mark}chute North\r\n{mark}# rules\r\nrule N -> North\r\n"
+        + "{mark}{mark}rule SW -> North\r\n",
+    )
+    write_file("lists", "{mark}N1 9GU\r\n{mark}N2 9GU\r\n{mark}\r\n{mark}M1 1AE\r\n")
+    expect run_command("plans lists") == CommandResult {
+      exit_code: 1,
+      stdout: "Postcode  Prefix  Chute\nN1 9GU    N       North\nN2 9GU    N       North\n"
+        + "M1 1AE            NO RULE\n\nCodes with no rule (1):\n  M1 1AE\n\n"
+        + "Rules that never win (1):\n  line 4: SW -> North (matches no served code)\n\n"
+        + "The plan has problems.\n",
+    }
+  })
+}
+
+test "joined lists that were all empty have no postcodes" with scenarios {
+  with_tool(() => {
+    expect run_command("plan -", input: "{mark}{mark}\r\n{mark}# none\r\n{mark}")
+      == refused(["-: {no_codes}"])
+  })
+}
+
+test "a byte order mark anywhere else in a postcode's line is malformed" with scenarios {
+  line = each("N2{mark}M1", "N2{mark}", " {mark}N2", "{mark} {mark}N2")
+  with_tool(() => {
+    expect run_command("plan -", input: "{mark}N1\r\n{line}\r\n") == refused(["-:2: {bad_code}"])
   })
 }
