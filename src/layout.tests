@@ -1,6 +1,8 @@
 // Tests that a file says the same however it's laid out. The claims about the parsers can't, since
 // they begin once a file has been split into lines.
 import unicode
+import server/scenarios { run_command, write_file }
+import ./main
 import ./plan
 import ./served
 import ./source { Mistake, Mistakes }
@@ -114,4 +116,43 @@ test "any two spaces make one gap if they touch, and two if they don't" {
   ])
 
   expect_one_code_on_each_line([Spaced { before: [], inside: [[first], [second]], after: [] }])
+}
+
+// Begins each line with up to three byte order marks, and takes their numbers from `counts` in
+// turn.
+fn with_marks(file: Str, counts: [u8; 3]) -> Text {
+  chars = file.char_list()
+  var marked = "\u{feff}".repeat(Int(counts[0]) % 4), line = 0
+  for i, c in chars {
+    marked.push_char(c)
+    if line_breaks.has(c) and not (c == '\r' and chars.get(i + 1) == '\n') {
+      line += 1
+      marked.add("\u{feff}".repeat(Int(counts[line % 3]) % 4))
+    }
+  }
+
+  marked
+}
+
+test "marks at the start of a line never change the report or the exit code" (
+  rules: List<Written>,
+  codes: List<Written>,
+  counts: [u8; 3],
+) with scenarios {
+  plan_file = "chute A\n" + file_of(rules, i => "rule N{i} -> A")
+  codes_file = file_of(codes, i => "N{i}")
+  scenarios.run(main.main, autostart: false, () => {
+    write_file("plan", plan_file)
+    plain = run_command("plan -", input: codes_file)
+    write_file("plan", with_marks(plan_file, counts))
+    expect run_command("plan -", input: with_marks(codes_file, counts)) == plain
+  })
+}
+
+test "marks are ignored after every line break, whatever the line holds" {
+  end = each(line_breaks.map(c => "{c}") + ["\r\n"])
+  line = each("N1", " N1", "# note", " # note", "", " ", "?")
+  file = "{line}{end}".repeat(3) + "last{end}"
+  count = u8(each(1..=3))
+  expect source.lines(with_marks(file, [count; 3])) == source.lines(file)
 }
