@@ -26,6 +26,7 @@
    called fine while a served code has nowhere to land.
 8. A report is only printed if CODES has at least one postcode, and no line with a tab or a second
    gap inside its code.
+9. Byte order marks at the start of a line never change the report or the exit code.
 
 ## Other rules that a user would notice
 - Codes are shown in the order of their file. One that's served twice is shown once.
@@ -45,3 +46,4 @@
 - The words `chute`, `overflow` and `rule` may be in any case.
 - Lines may end in LF, CR LF or CR, or in any other Unicode line break (VT, FF, NEL, LS or PS). Line
   numbers only count the first three, as most text editors do.
+- A CR and an LF with a byte order mark between them end two lines, as an editor shows them.

@@ -43,7 +43,9 @@ It also reports overflows to an unknown chute, and codes that only reach full ch
 | 3 | The report couldn't be written. |
 
 ## The files
-Both are UTF-8 text. Blank lines are skipped, and so are lines that begin with `#`.
+Both are UTF-8 text. Blank lines are skipped, and so are lines that begin with `#`. Byte order marks
+at the very start of any line are ignored, so files that were saved on Windows can be joined. A mark
+anywhere else in a postcode's line is malformed.
 
 **CODES** has one postcode on each line. Pass `-` to read it from standard input. A list with no
 postcodes is refused, since that means that an export failed.
@@ -106,14 +108,14 @@ These are proved of the rest of the command:
   as after `| head`, ends the command with 141 instead, which is only tested.)
 
 These are only tested:
-- Reading the command line and the files, splitting them into lines, what each line means, the
-  rest of the handling of case and spaces, and the messages for bad input.
+- Reading the command line and the files, splitting them into lines, ignoring byte order marks, what
+  each line means, the rest of the handling of case and spaces, and the messages for bad input.
 - The wording of the report above its last line: that each finding is printed, under the right
   heading and in what order.
 
 The tests compare the whole report with a separate model's, on generated plans, on pairs of rules
 with overlapping prefixes, and on every way to link and fill three chutes. They also read generated
-files with every kind of space and line break.
+files with every kind of space and line break, with and without byte order marks.
 
 test/large.sh runs 1.8 million codes against 149,000 rules, which takes about 3 seconds and 500 MB.
 Each full chute that a code passes adds to that: if every code passes 20, it takes nearly 4 GB.

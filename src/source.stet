@@ -19,7 +19,9 @@ pub fn lines(file: Str) -> List<Line> {
   for index, line in unified.lines() {
     // So does a rare break. It isn't counted, since most text editors don't count it.
     for piece in unicode.split_where(line, is_rare_break) {
-      text = unicode.trim(piece)
+      // Joining files leaves each one's byte order mark at the start of a line.
+      (_, unmarked) = unicode.split_prefix_where(piece, c => c == '\u{feff}')
+      text = unicode.trim(unmarked)
       if not text.is_empty() and not text.starts_with("#") {
         kept.push(Line { number: index + 1, text })
       }
@@ -38,4 +40,8 @@ test "comments and blank lines are skipped, but counted" {
 test "a rare break ends a line, but doesn't change the numbers of the lines" {
   expect lines("a\u{2028}b\n\u{c}\nc")
     == [Line { number: 1, text: "a" }, Line { number: 1, text: "b" }, Line { number: 3, text: "c" }]
+}
+
+test "a mark between CR and LF is on a line of its own, as an editor shows it" {
+  expect lines("a\r\u{feff}\nb") == [Line { number: 1, text: "a" }, Line { number: 3, text: "b" }]
 }
