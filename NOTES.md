@@ -1,17 +1,11 @@
 # Notes
 
 ## Open questions about the spec
-1. **Does the space inside a postcode count?** The spec leaves it to the builder. Here it does,
-   because without it `E1 1AA` would begin with `E11` and go down another district's chute. The
-   price is that `E11AA` isn't the same code as `E1 1AA`, so both files have to space codes alike.
-   Nothing warns if they don't: `E11AA` goes down E11's chute, and the plan can still be called fine.
-   Likewise a bare district `E1` doesn't match `"E1 "`. A warning would need the codes' format.
-2. **Where does a code go if its longest prefix is in conflict?** Here, nowhere: it's shown as a
-   conflict. Picking one rule would depend on their order, and a shorter prefix mustn't win.
-3. **Does an invalid rule conflict with a valid one that has the same prefix?** Here it doesn't. It's
-   reported as invalid, and the valid one routes the code.
-4. **Do rules that tie "never win"?** Here, rules that share a code's longest valid prefix all count
-   as winning it, whether they agree or conflict. So nobody is told to delete a rule that's needed.
+1. **Should a byte order mark inside a comment be refused?** Here it isn't, since the owner only ruled
+   on marks at the start of a line and in a postcode's line. But if a file ends in a comment with no
+   line break, and another is joined to it, the second file's first line becomes part of that comment.
+   That code, rule or chute goes unchecked, and the plan can still be called fine. Refusing the mark
+   would catch this for files that begin with one.
 
 ## Rules that must always hold
 1. A code goes by the longest valid prefix that it begins with, whatever order the rules are in.
@@ -29,6 +23,14 @@
 9. Byte order marks at the start of a line never change the report or the exit code.
 
 ## Other rules that a user would notice
+- The space inside a code counts, so `E11AA` isn't `E1 1AA`, and a bare `E1` doesn't match `"E1 "`.
+  Nothing warns if the two files space codes differently.
+- A code whose longest valid prefix is in conflict goes nowhere, and is shown as a conflict. It
+  doesn't fall to a shorter prefix.
+- An invalid rule doesn't conflict with a valid one that has the same prefix. The valid one routes
+  the code.
+- Rules that share a code's longest valid prefix all count as winning it, whether they agree or
+  conflict.
 - Codes are shown in the order of their file. One that's served twice is shown once.
 - An invalid rule is also listed as never winning, and its codes fall to a shorter valid prefix.
 - If several prefixes beat a rule, the one named after "such as" is the first in ASCII order.

@@ -77,6 +77,9 @@ so write codes as they're printed on the label. Quotes let a prefix end in a spa
 | `"E1 "` or `E1 1` | matches | | |
 | `""` | matches | matches | matches |
 
+**Nothing warns about a missing space.** `E11AA`, meant as `E1 1AA`, goes by the rule for `E11`, and
+the plan can still be called fine.
+
 ## What's proved, and what's tested
 These are proved of the findings, for any plan, served codes and full chutes, once they've been read:
 - A code goes by the longest valid prefix that it begins with, whatever order the rules are in.

@@ -220,3 +220,14 @@ test "a byte order mark anywhere else in a postcode's line is malformed" with sc
     expect run_command("plan -", input: "{mark}N1\r\n{line}\r\n") == refused(["-:2: {bad_code}"])
   })
 }
+
+test "a code that lacks its space goes by the prefix that it spells, with no warning"
+    with scenarios {
+  with_tool(() => {
+    write_file("east", "chute A\nchute B\nrule \"E1 \" -> A\nrule E11 -> B\n")
+    expect run_command("east -", input: "E1 1AA\nE11AA\n") == CommandResult {
+      stdout: "Postcode  Prefix  Chute\nE1 1AA    \"E1 \"   A\nE11AA     E11     B\n\n"
+        + "No problems found.\n",
+    }
+  })
+}
