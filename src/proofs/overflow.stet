@@ -39,8 +39,10 @@ proof fn loops_that_meet_are_one(chutes: Chutes, found: [Text], names: [Text]) {
   }
 
   if names.find_where(name => found.has(name)) is some(at) {
-    // Follow `names` from where the loops meet to its end, and then around from its start.
+    // Follow `names` from where the loops meet to its end.
     chain_stays_in_trap(chutes, found, names, at, names.size - 1)
+
+    // Then follow it around from its start.
     chain_stays_in_trap(chutes, found, names, 0, names.size - 1)
   }
 }
