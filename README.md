@@ -45,7 +45,8 @@ It also reports overflows to an unknown chute, and codes that only reach full ch
 ## The files
 Both are UTF-8 text. Blank lines are skipped, and so are lines that begin with `#`. Byte order marks
 at the very start of any line are ignored, so files that were saved on Windows can be joined. A mark
-anywhere else in a postcode's line is malformed.
+anywhere else in a postcode's line is malformed. Each joined file has to end in a line break: if it
+ends in a comment without one, the next file's first line becomes part of that comment.
 
 **CODES** has one postcode on each line. Pass `-` to read it from standard input. A list with no
 postcodes is refused, since that means that an export failed.
