@@ -1,11 +1,7 @@
 # Notes
 
 ## Open questions about the spec
-1. **Should a byte order mark inside a comment be refused?** Here it isn't, since the owner only ruled
-   on marks at the start of a line and in a postcode's line. But if a file ends in a comment with no
-   line break, and another is joined to it, the second file's first line becomes part of that comment.
-   That code, rule or chute goes unchecked, and the plan can still be called fine. Refusing the mark
-   would catch this for files that begin with one.
+None.
 
 ## Rules that must always hold
 1. A code goes by the longest valid prefix that it begins with, whatever order the rules are in.
@@ -16,11 +12,18 @@
 5. Every overflow loop is shown once, with each of its chutes once, even if no chute is full. Nothing
    else is called a loop.
 6. A parcel lands in the first chute with room along its overflow chain, and never in a full one.
-7. A plan is called fine, with exit code 0, exactly when it has none of these problems. So it's never
-   called fine while a served code has nowhere to land.
+7. A plan is called fine, with exit code 0, exactly when it has none of these problems and every
+   forecast parcel lands. So it's never called fine while a served code has nowhere to land.
 8. A report is only printed if CODES has at least one postcode, and no line with a tab or a second
-   gap inside its code.
+   gap inside its code. The same goes for the forecast, if there is one.
 9. Byte order marks at the start of a line never change the report or the exit code.
+10. In every file, a comment with a byte order mark after its `#` is a malformed line.
+11. Every forecast parcel is counted exactly once: in one chute's Holds, or as having nowhere to go.
+12. No chute holds more than its capacity, one in `--full` holds nothing, and no parcel passes a
+    chute that ends with room.
+13. The numbers of parcels don't depend on the order of the lines in any file.
+14. Capacities and the forecast never change the postcode table, or any list of problems but
+    "Parcels with nowhere to go".
 
 ## Other rules that a user would notice
 - The space inside a code counts, so `E11AA` isn't `E1 1AA`, and a bare `E1` doesn't match `"E1 "`.
@@ -40,12 +43,18 @@
   chute where it's first entered.
 - Declaring a chute twice is a malformed line, even if the two agree.
 - All the malformed lines of a file are reported together. CODES isn't read until PLAN is well formed.
-- Mistakes in PLAN come first, then those in `--full`, then those in CODES. A list that only has
+- Mistakes in PLAN come first, then those in `--full`, then those in CODES, then those in the
+  forecast. Only the first of these that has any is reported. A list or a forecast that only has
   malformed lines is refused for those, and not for having no postcodes.
 - A line of CODES that has both a forbidden gap and a forbidden character is reported for the gap.
+- A forecast's line is split at its first comma, so `N1 9GU,1,200` has a bad count. Spaces of any
+  kind may surround that comma. If both the code and the count are bad, the code is reported.
+- A capacity or a count may have leading zeros. The limit of 1000000000 is on each line's count, and
+  there's none on what they add up to.
+- In both tables, a cell of more than 20 characters sticks out of its column.
 - Spaces around a name in `--full` are ignored. An unknown or empty name is refused, with exit code 2.
 - A comment needs a line of its own, since `#` may be part of a chute's name.
-- The words `chute`, `overflow` and `rule` may be in any case.
+- The words `chute`, `capacity`, `overflow` and `rule` may be in any case, and may be chutes' names.
 - Lines may end in LF, CR LF or CR, or in any other Unicode line break (VT, FF, NEL, LS or PS). Line
   numbers only count the first three, as most text editors do.
 - A CR and an LF with a byte order mark between them end two lines, as an editor shows them.
