@@ -9,6 +9,9 @@ const bad_code = "a postcode can only have the letters A to Z, digits, hyphens a
 const several_codes = "put one postcode on each line, with one space in it at most"
 const no_codes = "the list has no postcodes"
 
+const joined_files =
+  "this comment has a byte order mark, so files may have been joined without a line break"
+
 fn with_tool(scene: fn()) {
   scenarios.run(main, autostart: false, files: [("plan", plan_file), ("codes", "n1 9gu\n")], scene)
 }
@@ -218,6 +221,27 @@ test "a byte order mark anywhere else in a postcode's line is malformed" with sc
   line = each("N2{mark}M1", "N2{mark}", " {mark}N2", "{mark} {mark}N2")
   with_tool(() => {
     expect run_command("plan -", input: "{mark}N1\r\n{line}\r\n") == refused(["-:2: {bad_code}"])
+  })
+}
+
+test "a comment that has swallowed another file's first line is refused" with scenarios {
+  with_tool(() => {
+    write_file("lists", "N1 9GU\n# end of the north list{mark}M1 1AE\n")
+    write_file("plans", "{north}# end{mark}chute L overflow L\n")
+    expect run_command("plan lists") == refused(["lists:2: {joined_files}"])
+    expect run_command("plans codes") == refused(["plans:3: {joined_files}"])
+  })
+}
+
+test "a mark anywhere after a comment's # is reported with the other mistakes" with scenarios {
+  comment = each("#{mark}", "{mark} # a {mark} ", "# a{mark}# b{mark}", "#\ta b{mark}N1,5")
+  with_tool(() => {
+    keyword = "a line has to begin with chute, rule or #"
+    write_file("bad", "?\n{comment}\r\n?")
+    expect run_command("bad codes")
+      == refused(["bad:1: {keyword}", "bad:2: {joined_files}", "bad:3: {keyword}"])
+    expect run_command("plan bad")
+      == refused(["bad:1: {bad_code}", "bad:2: {joined_files}", "bad:3: {bad_code}"])
   })
 }
 

@@ -66,15 +66,14 @@ pub fn parse(file: Str) -> Plan {
   var plan = Plan { chutes: Map(), rules: [] }, mistakes = List<Mistake>()
   for line in source.lines(file) {
     statement = parse_statement(line.text) catch e {
-      mistakes.push(Mistake { line: line.number, message: e.message })
+      mistakes.push(line.mistake(e.message))
       continue
     }
 
     match statement {
       :rule(prefix, chute) => plan.rules.push(Rule { line: line.number, prefix, chute })
       :chute(name, overflow) => if plan.chutes.get(name) is some(first) {
-        message = "chute {name} is already declared on line {first.line}"
-        mistakes.push(Mistake { line: line.number, message })
+        mistakes.push(line.mistake("chute {name} is already declared on line {first.line}"))
       } else {
         plan.chutes[name] = Chute { line: line.number, overflow }
       }

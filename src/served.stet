@@ -61,13 +61,13 @@ pub fn parse(file: Str) -> List<Code> {
     }
 
     if may_hold_several(line.text) {
-      mistakes.push(Mistake { line: line.number, message: several_codes })
+      mistakes.push(line.mistake(several_codes))
       continue
     }
 
     match postcode.parse(line.text) {
       some(code) => codes.add(code)
-      none => mistakes.push(Mistake { line: line.number, message: bad_code })
+      none => mistakes.push(line.mistake(bad_code))
     }
   }
 

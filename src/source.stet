@@ -7,11 +7,21 @@ pub data Mistake { line: Int, message: Text }
 // The failure of a parser. It has all of a file's mistakes, so that they can be mended at once.
 pub data Mistakes { all: List<Mistake> }
 
+const joined_files =
+  "this comment has a byte order mark, so files may have been joined without a line break"
+
+// Says why a parser refused this line. A comment is only ever refused for its byte order mark.
+pub fn Line.mistake(self, message: Str) -> Mistake {
+  Mistake { line: @number, message: if @text.starts_with("#") { joined_files } else { message } }
+}
+
 // Unicode's line breaks other than LF and CR: vertical tab, form feed, next line, and the line and
 // paragraph separators.
 fn is_rare_break(c: Char) -> Bool { c is '\u{b}' | '\u{c}' | '\u{85}' | '\u{2028}' | '\u{2029}' }
 
-// Returns the lines that aren't blank or comments, trimmed.
+// Returns the lines that aren't blank or comments, trimmed. A comment with a byte order mark in it
+// may have swallowed another file's first line, so it's kept for the parser to refuse, as each does
+// any line that begins with #.
 pub fn lines(file: Str) -> List<Line> {
   // A lone CR ends a line too. Otherwise a comment could swallow the rest of such a file.
   unified = file.replace("\r\n", "\n").replace("\r", "\n")
@@ -22,7 +32,8 @@ pub fn lines(file: Str) -> List<Line> {
       // Joining files leaves each one's byte order mark at the start of a line.
       (_, unmarked) = unicode.split_prefix_where(piece, c => c == '\u{feff}')
       text = unicode.trim(unmarked)
-      if not text.is_empty() and not text.starts_with("#") {
+      is_plain_comment = text.starts_with("#") and not text.contains("\u{feff}")
+      if not text.is_empty() and not is_plain_comment {
         kept.push(Line { number: index + 1, text })
       }
     }
