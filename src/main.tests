@@ -255,3 +255,13 @@ test "a code that lacks its space goes by the prefix that it spells, with no war
     }
   })
 }
+
+test "without a forecast, capacities are only checked for their form" with scenarios {
+  with_tool(() => {
+    write_file("small", "chute A capacity 1\nrule N -> A")
+    write_file("bad", "chute A capacity 0\nrule N -> A")
+    expect run_command("small codes") == lands("A")
+    expect run_command("bad codes")
+      == refused(["bad:1: a capacity has to be from 1 to 1000000000, in the digits 0 to 9 alone"])
+  })
+}

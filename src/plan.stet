@@ -1,6 +1,6 @@
 // A sort plan, and the parser for its file:
 //
-//     chute North overflow Spare
+//     chute North capacity 400 overflow Spare
 //     chute Spare
 //     rule N1 -> North
 //
@@ -9,8 +9,10 @@ import unicode
 import ./postcode { Code }
 import ./source { Mistake, Mistakes }
 
+pub type Capacity = Int where 1 <= it <= 1_000_000_000
+
 pub data Rule { line: Int, prefix: Code, chute: Text }
-pub data Chute { line: Int, overflow: Text? }
+pub data Chute { line: Int, overflow: Text?, capacity: Capacity? = none }
 pub type Chutes = Map<Text, Chute>
 pub data Plan { chutes: Chutes, rules: List<Rule> }
 
@@ -19,12 +21,16 @@ pub fn Plan.is_valid(self, rule: Rule) -> Bool { @chutes.has(rule.chute) }
 table Malformed | message: Str {
   keyword       | "a line has to begin with chute, rule or #"
   chute         | "expected chute NAME, or chute NAME overflow NAME"
+  parts         | "expected chute NAME capacity NUMBER, with one overflow NAME at most"
+  capacity      | "a capacity has to be from 1 to 1000000000, in the digits 0 to 9 alone"
   rule          | "expected rule PREFIX -> CHUTE"
   name          | "a chute's name can't have a comma or a control character"
   prefix        | "expected a prefix of the letters A to Z, digits, hyphens and spaces"
 }
 
-type Statement = chute(name: Text, overflow: Text?) | rule(prefix: Code, chute: Text)
+type Statement =
+  | chute(name: Text, overflow: Text?, capacity: Capacity?)
+  | rule(prefix: Code, chute: Text)
 
 // Commas are kept for separating names on the command line.
 fn parse_name(word: Str) -> Text {
@@ -32,13 +38,26 @@ fn parse_name(word: Str) -> Text {
   word
 }
 
+fn parse_capacity(word: Str) -> Capacity {
+  number = word.parse_digits(10) else fail Malformed.capacity
+  Capacity.of(number) else fail Malformed.capacity
+}
+
+// A keyword is known by its position, so a chute may be named capacity or overflow.
 fn parse_chute(text: Str) -> Statement {
-  match unicode.words(text) {
-    [name] => :chute(parse_name(name), none)
-    [name, keyword, overflow] if keyword.lower_ascii() == "overflow" =>
-      :chute(parse_name(name), parse_name(overflow))
+  words = unicode.words(text)
+  lowered = text.lower_ascii()
+  (overflow, capacity): (Str?, Str?) = match unicode.words(lowered) {
+    [_] => (none, none)
+    [_, "overflow", _] => (words[2], none)
+    [_, "capacity", _] => (none, words[2])
+    [_, "overflow", _, "capacity", _] => (words[2], words[4])
+    [_, "capacity", _, "overflow", _] => (words[4], words[2])
+    [_, "capacity", ..] | [_, "overflow", _, "capacity", ..] => fail Malformed.parts
     else => fail Malformed.chute
   }
+
+  :chute(parse_name(words[0]), overflow.map(parse_name), capacity.map(parse_capacity))
 }
 
 fn parse_rule(text: Str) -> Statement {
@@ -72,10 +91,10 @@ pub fn parse(file: Str) -> Plan {
 
     match statement {
       :rule(prefix, chute) => plan.rules.push(Rule { line: line.number, prefix, chute })
-      :chute(name, overflow) => if plan.chutes.get(name) is some(first) {
+      :chute(name, overflow, capacity) => if plan.chutes.get(name) is some(first) {
         mistakes.push(line.mistake("chute {name} is already declared on line {first.line}"))
       } else {
-        plan.chutes[name] = Chute { line: line.number, overflow }
+        plan.chutes[name] = Chute { line: line.number, overflow, capacity }
       }
     }
   }

@@ -68,3 +68,38 @@ test "any kind of space can come before, between or after the words of a line" {
     ],
   }
 }
+
+test "a capacity can come before or after the overflow, in any case" {
+  line = each("chute A capacity 400 overflow Bay", "chute A\tOverflow Bay\u{a0}CAPACITY  400")
+  expect parse_statement(line) == :chute("A", "Bay", 400)
+}
+
+test "a capacity is from 1 to 1000000000, in digits alone" {
+  expect parse_statement("chute A capacity 1") == :chute("A", none, 1)
+  expect parse_statement("chute A capacity 1000000000") == :chute("A", none, 1_000_000_000)
+  expect parse_statement("chute A capacity {"0".repeat(40)}7") == :chute("A", none, 7)
+  for number in [
+    "0", "1000000001", "18446744073709551617", "-1", "+1", "1,000", "1_0", "1.0", "٣",
+  ] {
+    expect parse_statement("chute A capacity {number}") fails :capacity
+  }
+}
+
+test "each part of a chute's line comes once at most, and has its value" {
+  expect parse_statement("chute A overflow B overflow B") fails :chute
+  parts = each(
+    "capacity",
+    "capacity 1 000",
+    "capacity 5 capacity 5",
+    "capacity 5 overflow",
+    "overflow B capacity",
+    "overflow B capacity 5 overflow B",
+  )
+  expect parse_statement("chute A {parts}") fails :parts
+}
+
+test "a keyword can be a chute's name" {
+  expect parse_statement("chute capacity") == :chute("capacity", none, none)
+  expect parse_statement("chute overflow overflow capacity capacity 007")
+    == :chute("overflow", "capacity", 7)
+}
