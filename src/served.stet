@@ -6,7 +6,7 @@ const bad_code = "a postcode can only have the letters A to Z, digits, hyphens a
 const several_codes = "put one postcode on each line, with one space in it at most"
 
 // Whether a trimmed line has a tab or a second gap, and so may hold more than one code.
-spec fn is_crowded(chars: [Char]) -> Bool {
+pub spec fn is_crowded(chars: [Char]) -> Bool {
   chars.has('\t') or any middle in 0..chars.size {
     not chars[middle].is_space()
       and (any c in chars[..middle] { c.is_space() })
@@ -22,6 +22,17 @@ fn may_hold_several(text: Str) -> Bool {
   first = chars.find_where(c => c.is_space()) else return false
   last = chars.find_last_where(c => c.is_space()) else return false
   chars[first..=last].any(c => c == '\t' or not c.is_space())
+}
+
+pub data BadCode { message: Text }
+
+// Reads a trimmed text that should hold just one code.
+pub fn parse_code(text: Str) -> Code {
+  claim fails == (is_crowded(text.char_list()) or postcode.parse(text) is none)
+  claim if succeeds { postcode.parse(text) == result }
+
+  if may_hold_several(text) { fail BadCode { message: several_codes } }
+  postcode.parse(text) else fail BadCode { message: bad_code }
 }
 
 // Returns each code once, in the order that they first appear.
@@ -60,15 +71,12 @@ pub fn parse(file: Str) -> List<Code> {
       any done in lines[..at] { postcode.parse(done.text) == code }
     }
 
-    if may_hold_several(line.text) {
-      mistakes.push(line.mistake(several_codes))
+    code = parse_code(line.text) catch e {
+      mistakes.push(line.mistake(e.message))
       continue
     }
 
-    match postcode.parse(line.text) {
-      some(code) => codes.add(code)
-      none => mistakes.push(line.mistake(bad_code))
-    }
+    codes.add(code)
   }
 
   if not mistakes.is_empty() { fail Mistakes { all: mistakes } }

@@ -1,4 +1,4 @@
-// What the two input files have in common: comments, blank lines, and mistakes that have a line.
+// What the input files have in common: comments, blank lines, and mistakes that have a line.
 import unicode
 
 pub data Line { number: Int, text: Text }

@@ -1,0 +1,42 @@
+// Reads the shift's forecast, which has lines such as "N1 9GU,120".
+import unicode
+import ./postcode { Code }
+import ./served
+import ./source { Mistake, Mistakes }
+
+pub type Count = Int where 0 <= it <= 1_000_000_000
+
+// The parcels on one line of the forecast. A code may have several batches.
+pub data Batch { code: Code, count: Count }
+
+const bad_shape = "expected POSTCODE,COUNT"
+const bad_count = "a count has to be from 0 to 1000000000, in the digits 0 to 9 alone"
+
+data Malformed { message: Text }
+
+fn parse_count(text: Str) -> Count? { Count.of(try text.parse_digits(10)) }
+
+fn parse_batch(text: Str) -> Batch {
+  (before, some(after)) = text.cut(',') else fail Malformed { message: bad_shape }
+  if before.is_empty() { fail Malformed { message: bad_shape } }
+
+  code = served.parse_code(unicode.trim(before)) catch e { fail Malformed { message: e.message } }
+  count = parse_count(unicode.trim(after)) else fail Malformed { message: bad_count }
+  Batch { code, count }
+}
+
+pub fn parse(file: Str) -> List<Batch> {
+  // No line is dropped or counted twice.
+  claim if succeeds {
+    result.size == source.lines(file).size
+      and every i, line in source.lines(file) { parse_batch(line.text) == result[i] }
+  }
+
+  var batches = List<Batch>(), mistakes = List<Mistake>()
+  for line in source.lines(file) {
+    batches.push(parse_batch(line.text)) catch e { mistakes.push(line.mistake(e.message)) }
+  }
+
+  if not mistakes.is_empty() { fail Mistakes { all: mistakes } }
+  batches
+}
