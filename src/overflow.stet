@@ -203,3 +203,26 @@ pub fn find_loops(chutes: Chutes) -> List<Loop> {
 
   loops
 }
+
+// Returns the chutes from `start` up to the first that's been seen, and adds them to `seen`.
+fn unseen_chain(chutes: Chutes, edit seen: Set<Text>, start: Str) -> List<Text> {
+  var path = List<Text>(), at: Text = start
+  while chutes.has(at) and not seen.has(at) {
+    seen.add(at)
+    path.push(at)
+    at = chutes[at].overflow else break
+  }
+
+  path
+}
+
+// Lists the chutes that aren't in a loop, each after the one that it overflows to.
+pub fn downstream_first(chutes: Chutes, loops: [Loop]) -> List<Text> {
+  var order = List<Text>(), seen = Set<Text>()
+  for names in loops { seen.extend(names) }
+  for start, _ in chutes {
+    order.append(unseen_chain(chutes, edit seen, start).reversed())
+  }
+
+  order
+}

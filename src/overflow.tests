@@ -52,3 +52,16 @@ test "in every plan of four chutes, the loops have just the chutes that lead bac
 
   expect find_loops(chutes).flat_map(found => copy found).sorted() == expected
 }
+
+test "chutes are listed after their overflows, and loops are left out" {
+  chutes = chutes_of([
+    "B overflow C",
+    "A overflow B",
+    "C overflow X",
+    "In overflow L",
+    "L overflow L",
+    "Side overflow C",
+  ])
+
+  expect downstream_first(chutes, find_loops(chutes)) == ["C", "B", "A", "In", "Side"]
+}
