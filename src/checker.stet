@@ -1,5 +1,7 @@
 // Works out where each served code would land, and what's wrong with the plan.
+import ./forecast { Batch }
 import ./overflow { Journey, Loop }
+import ./parcels { Tally }
 import ./plan { Plan, Rule }
 import ./postcode { Code }
 import ./routing { Router, disagrees, is_covered, is_longest, sends }
@@ -106,6 +108,11 @@ pub data Findings {
   unknown_overflows: List<UnknownOverflow>,
   loops: List<Loop>,
   stranded: List<Code>,  // These have a chute, but it's full and so is all that it overflows to.
+  tally: Tally?,         // This is none if there's no forecast.
+}
+
+pub fn Findings.has_unplaced_parcels(self) -> Bool {
+  @tally is some(tally) and not tally.unplaced.is_empty()
 }
 
 pub fn Findings.is_fine(self) -> Bool {
@@ -116,6 +123,7 @@ pub fn Findings.is_fine(self) -> Bool {
     and @unknown_overflows.is_empty()
     and @loops.is_empty()
     and @stranded.is_empty()
+    and not @has_unplaced_parcels()
 }
 
 pub spec fn ever_wins(plan: Plan, served: [Code], rule: Rule) -> Bool {
@@ -172,7 +180,12 @@ pub spec fn is_sound(plan: Plan, served: [Code], full: Set<Text>) -> Bool {
   codes_land and rules_work and overflows_exist and not has_loop
 }
 
-pub fn check(plan: Plan, served: [Code], full: Set<Text>) -> Findings {
+pub fn check(
+  plan: Plan,
+  served: [Code],
+  full: Set<Text>,
+  batches: List<Batch>? = none,
+) -> Findings {
   claim terminates
   claim never panics
 
@@ -220,7 +233,8 @@ pub fn check(plan: Plan, served: [Code], full: Set<Text>) -> Findings {
     }
   }
 
-  claim result.is_fine() == is_sound(plan, served, full)
+  claim result.is_fine() == (is_sound(plan, served, full) and not result.has_unplaced_parcels())
+  claim (result.tally is none) == (batches is none)
 
   // A plan isn't called fine while a served code has no real chute with room to land in.
   claim if result.is_fine() {
@@ -234,6 +248,7 @@ pub fn check(plan: Plan, served: [Code], full: Set<Text>) -> Findings {
 
   router = Router(plan)
   routes = route_all(router, full, served)
+  loops = overflow.find_loops(plan.chutes)
   findings = Findings {
     uncovered: routes.filter(found => found.outcome is :no_rule).map(found => found.code),
     invalid_rules: plan.rules.filter(rule => not plan.is_valid(rule)),
@@ -242,8 +257,9 @@ pub fn check(plan: Plan, served: [Code], full: Set<Text>) -> Findings {
     ),
     unused_rules: unused_rules(plan, served, routes),
     unknown_overflows: unknown_overflows(plan),
-    loops: overflow.find_loops(plan.chutes),
     stranded: stranded_codes(routes),
+    tally: batches.map(all => parcels.tally(router, full, loops, all)),
+    loops,
     routes,
   }
 

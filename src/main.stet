@@ -1,24 +1,28 @@
-// chutecheck PLAN CODES [--full CHUTE,...]
+// chutecheck PLAN CODES [--full CHUTE,...] [--parcels FILE]
 //
-// Reads a sort plan and the served postcodes, and prints the report. Only this module uses ports.
+// Reads a sort plan, the served postcodes and any forecast, and prints the report. Only this module
+// uses ports.
 import cli
 import io
 import unicode
 import ./checker
+import ./forecast
 import ./plan { Plan }
-import ./postcode { Code }
 import ./report
 import ./served
 import ./source
 
 // Shows where each served postcode would land, and what's wrong with the sort plan.
 data Options {
-  plan: cli.File,         // lines such as "chute A", "chute B overflow A" and "rule SW1 -> B"
+  plan: cli.File,         // lines such as "chute B capacity 400 overflow A" and "rule SW1 -> B"
   codes: cli.FileOrDash,  // one postcode on each line, or - for standard input
   full: List<Text>,       // treat these chutes as full, as in --full A,B
+  parcels: cli.File?,     // show which chutes will fill, from lines such as "N1 9GU,120"
 }
 
-Options is cli.Cli { plan as "PLAN", codes as "CODES", full as "-f --full CHUTES" }
+Options is cli.Cli {
+  plan as "PLAN", codes as "CODES", full as "-f --full CHUTES", parcels as "--parcels FILE"
+}
 
 // Input that can't be checked, with a message for each thing that's wrong.
 data BadInput { messages: List<Text> }
@@ -34,13 +38,17 @@ fn load<T: Owned>(name: Str, path: Path?, parse: fn(Str) -> T fails source.Mista
 }
 
 // An empty list is refused, since it means that an export failed, and any verdict would mislead.
-fn load_codes(file: cli.FileOrDash) -> List<Code> {
-  codes = load(file.text(), file.path(), served.parse)
-  if codes.is_empty() {
-    fail BadInput { messages: ["{file.text()}: the list has no postcodes"] }
+fn load_list<T: Owned>(
+  name: Str,
+  path: Path?,
+  parse: fn(Str) -> List<T> fails source.Mistakes,
+) -> List<T> {
+  entries = load(name, path, parse)
+  if entries.is_empty() {
+    fail BadInput { messages: ["{name}: the list has no postcodes"] }
   }
 
-  codes
+  entries
 }
 
 // Whether --full gives this name, between commas and with or without spaces around it.
@@ -66,7 +74,7 @@ fn full_chutes(plan: Plan, arguments: [Text]) -> Set<Text> {
 }
 
 fn check_files(options: Options) -> checker.Findings {
-  claim before checker.check(checked_plan, checked_codes, checked_full) {
+  claim before checker.check(checked_plan, checked_codes, checked_full, _) {
     (any plan.parse returned parsed { identical(parsed, checked_plan) })
       and (any served.parse returned parsed { parsed == checked_codes })
       and any full_chutes(_, arguments) returned named {
@@ -76,16 +84,17 @@ fn check_files(options: Options) -> checker.Findings {
 
   sort_plan = load(options.plan.text(), options.plan.path(), plan.parse)
   full = full_chutes(sort_plan, options.full)
-  codes = load_codes(options.codes)
-  checker.check(sort_plan, codes, full)
+  codes = load_list(options.codes.text(), options.codes.path(), served.parse)
+  batches = options.parcels.map(file => load_list(file.text(), file.path(), forecast.parse))
+  checker.check(sort_plan, codes, full, batches)
 }
 
 fn main() -> u8 {
   // Once a plan has been checked, the exit code is the verdict, unless the report was lost.
-  claim after checker.check(sort_plan, codes, full) returned _ {
+  claim after checker.check(sort_plan, codes, full, _) returned findings {
+    is_fine = checker.is_sound(sort_plan, codes, full) and not findings.has_unplaced_parcels()
     (io.with_stdout failed and result == 3)
-      or (io.with_stdout never failed
-        and result == if checker.is_sound(sort_plan, codes, full) { 0 } else { 1 })
+      or (io.with_stdout never failed and result == if is_fine { 0 } else { 1 })
   }
 
   // The report on those findings is all that's printed.

@@ -265,3 +265,37 @@ test "without a forecast, capacities are only checked for their form" with scena
       == refused(["bad:1: a capacity has to be from 1 to 1000000000, in the digits 0 to 9 alone"])
   })
 }
+
+test "every malformed line of the forecast is reported" with scenarios {
+  bad_count = "a count has to be from 0 to 1000000000, in the digits 0 to 9 alone"
+  with_tool(() => {
+    write_file("bad", "N1 9GU 40\nN1 9GU,-1\nN1 9GU,1000000001\nN1 9GU,5\nN1 9GU,1,200\n")
+    expect run_command("plan codes --parcels bad") == refused([
+      "bad:1: expected POSTCODE,COUNT",
+      "bad:2: {bad_count}",
+      "bad:3: {bad_count}",
+      "bad:5: {bad_count}",
+    ])
+  })
+}
+
+test "a forecast with no postcodes is refused, but one with no parcels isn't" with scenarios {
+  with_tool(() => {
+    for text in ["", "{mark}# early shift\n\n"] {
+      write_file("export", text)
+      expect run_command("plan codes --parcels export") == refused(["export: {no_codes}"])
+    }
+
+    write_file("quiet", "M1 1AE,0")
+    expect run_command("plan codes --parcels quiet").exit_code == 0
+  })
+}
+
+test "the forecast isn't read until the rest of the input is accepted" with scenarios {
+  with_tool(() => {
+    command = "plan - --parcels missing"
+    expect run_command(command, input: "N1?") == refused(["-:1: {bad_code}"])
+    expect run_command(command, input: "") == refused(["-: {no_codes}"])
+    expect run_command(command, input: "N1") == refused(["missing: no such file or folder"])
+  })
+}

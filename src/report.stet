@@ -1,6 +1,8 @@
-// Words the findings for the supervisor: a table of routes, and then each kind of problem.
+// Words the findings for the supervisor: tables of routes and chutes, and then each kind of
+// problem.
 import ./checker { Findings, Route }
-import ./overflow { Journey }
+import ./overflow { Journey, Loop }
+import ./parcels { Load, Place, Tally }
 import ./plan { Rule }
 import ./postcode { show_prefix }
 import ./reason { Reason }
@@ -42,6 +44,39 @@ fn route_table(routes: [Route]) -> Text {
   text
 }
 
+fn show_limit(load: Load) -> Text {
+  match load.limit {
+    :no_limit => "no limit"
+    :capacity(capacity) if load.holds == capacity => "{capacity} (fills)"
+    :capacity(capacity) => "{capacity}"
+    :already_full => "already full"
+  }
+}
+
+fn chute_table(tally: Tally) -> Text {
+  var rows: List<[Text; 4]> = [["Chute", "Sent", "Holds", "Capacity"]]
+  for name, load in tally.loads {
+    rows.push([name, "{load.sent}", "{load.holds}", show_limit(load)])
+  }
+
+  var widths = [0; 3]
+  for row in rows {
+    for i in 0..3 {
+      widths[i] = max(widths[i], min(row[i].char_count(), max_column_width))
+    }
+  }
+
+  var text = "\n"
+  for row in rows {
+    for i, width in widths { text.add("{row[i].pad_end(width)}  ") }
+    text.add("{row[3]}\n")
+  }
+
+  text
+}
+
+fn show_loop(names: Loop) -> Text { "{names.join(" -> ")} -> {names[0]}" }
+
 fn show_rule(rule: Rule) -> Text {
   "line {rule.line}: {show_prefix(rule.prefix)} -> {rule.chute}"
 }
@@ -69,9 +104,25 @@ fn unused_rules(findings: Findings) -> List<Text> {
   })
 }
 
-fn section(title: Str, entries: [Text]) -> Text {
+// The heading gives the number of entries, unless there's another `count`.
+fn section(title: Str, entries: [Text], count: i128? = none) -> Text {
   if entries.is_empty() { return "" }
-  "\n{title} ({entries.size}):\n" + entries.map(entry => "  {entry}\n").join("")
+  "\n{title} ({count else entries.size}):\n" + entries.map(entry => "  {entry}\n").join("")
+}
+
+fn show_place(place: Place) -> Text {
+  match place {
+    :no_rule(code) => "for {code}: no rule"
+    :conflict(code) => "for {code}: in conflict"
+    :no_overflow(chute) => "at {chute}: no overflow"
+    :unknown_overflow(chute, name) => "at {chute}: {name} isn't a chute"
+    :in_loop(names) => "in the loop {show_loop(names)}"
+  }
+}
+
+fn unplaced_section(tally: Tally) -> Text {
+  entries = tally.unplaced.map(left => "{left.count} {show_place(left.place)}")
+  section("Parcels with nowhere to go", entries, count: tally.unplaced.sum(left => left.count))
 }
 
 pub fn render(findings: Findings) -> Text {
@@ -85,18 +136,19 @@ pub fn render(findings: Findings) -> Text {
     result.ends_with("\nThe plan has problems.\n")
   }
 
-  loops = findings.loops.map(names => "{names.join(" -> ")} -> {names[0]}")
   unknown_overflows = findings.unknown_overflows.map(found => {
     "line {found.line}: {found.chute} overflows to {found.overflow}"
   })
 
   route_table(findings.routes)
-    + section("Overflow loops", loops)
+    + (findings.tally.map(chute_table) else "")
+    + section("Overflow loops", findings.loops.map(show_loop))
     + section("Overflows to an unknown chute", unknown_overflows)
     + section("Invalid rules, which name an unknown chute", findings.invalid_rules.map(show_rule))
     + section("Prefixes in conflict", conflicts(findings))
     + section("Codes with no rule", findings.uncovered.map(code => code))
     + section("Codes that only reach full chutes", findings.stranded.map(code => code))
     + section("Rules that never win", unused_rules(findings))
+    + (findings.tally.map(unplaced_section) else "")
     + if findings.is_fine() { "\nNo problems found.\n" } else { "\nThe plan has problems.\n" }
 }

@@ -1,3 +1,5 @@
+import ./forecast
+
 fn report_on(plan_file: Str, served: List<postcode.Code>, full: List<Text> = []) -> Text {
   render(checker.check(plan.parse(plan_file), served, Set.of(full)))
 }
@@ -102,4 +104,27 @@ test "the prefix column fits a prefix and its quotes, unless that's very long" {
   expect report_on(plan_file, ["N1", "00-950 1"]).lines()[1] == "N1        N          A"
   expect report_on(plan_file, ["N1", "W".repeat(30)]).lines()[1]
     == "N1                    N                     A"
+}
+
+fn chute_rows(plan_file: Str) -> List<Text> {
+  report = render(checker.check(plan.parse(plan_file), ["N1"], Set(), forecast.parse("N1,5")))
+  report.split_text("\n\n").list()[1].lines().map(row => "{row}")
+}
+
+test "a very long chute name is shown whole, and doesn't make the other rows long" {
+  long = "ü".repeat(each(20, 21, 5000))
+  expect chute_rows("chute A\nchute {long}\nrule N -> A") == [
+    "Chute                 Sent  Holds  Capacity",
+    "A                     5     5      no limit",
+    "{long}  0     0      no limit",
+  ]
+}
+
+test "a chute's name is measured in characters" {
+  expect chute_rows("chute Süd-Öst")
+    == ["Chute    Sent  Holds  Capacity", "Süd-Öst  0     0      no limit"]
+}
+
+test "a plan with no chutes has just the table's heading" {
+  expect chute_rows("") == ["Chute  Sent  Holds  Capacity"]
 }
