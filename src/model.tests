@@ -1,6 +1,7 @@
 // Compares the whole command with a slow model of the spec, which shares no code with it.
-import server/scenarios { CommandResult, run_command }
+import server/scenarios { CommandResult, run_command, write_file }
 import ./checker
+import ./forecast
 import ./main
 import ./plan
 import ./report
@@ -27,12 +28,18 @@ table Served | written: Str | meant: Str {
 type Name = a | b | c | undeclared
 data ModelRule { prefix: Prefix, chute: Name }
 
-// The overflows and the full flags are those of a, b and c.
+type Room = Int where 1 <= it <= 5
+type Few = Int where 0 <= it <= 8
+data ModelBatch { code: Served, count: Few }
+
+// The overflows, full flags and capacities are those of a, b and c.
 data Depot {
   rules: List<ModelRule>,
   overflows: [Name?; 3],
   is_full: [Bool; 3],
   served: List<Served>,
+  capacities: [Room?; 3] = [none; 3],
+  batches: List<ModelBatch>? = none,
 }
 
 fn ModelRule.is_valid(self) -> Bool { @chute != :undeclared }
@@ -80,6 +87,7 @@ fn Depot.plan_file(self) -> Text {
   for i, overflow in @overflows {
     file.add("chute {Name.all[i].name}")
     if overflow is some(next) { file.add(" overflow {next.name}") }
+    if @capacities[i] is some(room) { file.add(" capacity {room}") }
     file.add("\n")
   }
 
@@ -87,6 +95,10 @@ fn Depot.plan_file(self) -> Text {
 }
 
 fn Depot.codes_file(self) -> Text { @served.map(code => code.written).join("\n") }
+
+fn Depot.forecast_file(self) -> Text? {
+  (try @batches).map(batch => "{batch.code.written},{batch.count}\n").join("")
+}
 
 fn Depot.full_names(self) -> List<Text> {
   Name.all[..3].filter(name => @is_full[Int(name)]).map(name => "{name.name}")
@@ -155,24 +167,102 @@ fn listing(heading: Str, entries: [Text]) -> Text {
   if entries.is_empty() { "" } else { "\n{heading} ({entries.size}):\n  {entries.join("\n  ")}\n" }
 }
 
+fn Depot.has_room(self, holds: [Int; 3], at: Name) -> Bool {
+  not @is_full[Int(at)] and @capacities[Int(at)] != holds[Int(at)]
+}
+
+// Rides one parcel until it lands, or returns where it's left.
+fn Depot.drop_parcel(self, edit holds: [Int; 3], start: Name) -> Text? {
+  var at = start
+  for _ in 0..3 {
+    if @has_room(holds, at) {
+      holds[Int(at)] += 1
+      return none
+    }
+
+    next = @overflows[Int(at)] else return "at {at.name}: no overflow"
+    if next == :undeclared { return "at {at.name}: undeclared isn't a chute" }
+    at = next
+  }
+
+  shown = @loops().filter(names => names.contains(at.name))
+  "in the loop {shown[0]}"
+}
+
+// Every place where a parcel could be left, in the report's order.
+fn Depot.places(self, batches: [ModelBatch]) -> List<Text> {
+  var places = List<Text>()
+  for batch in batches {
+    for why in ["no rule", "in conflict"] { places.push_unique("for {batch.code.meant}: {why}") }
+  }
+
+  for name in Name.all {
+    for why in ["no overflow", "undeclared isn't a chute"] { places.push("at {name.name}: {why}") }
+  }
+
+  places + @loops().map(names => "in the loop {names}")
+}
+
+// Sorts the parcels one at a time. Returns the table of chutes, and the section for those left.
+fn Depot.shift(self) -> (Text, Text) {
+  batches = @batches else return ("", "")
+  var sent = [0; 3], holds = [0; 3], left = List<Text>()
+  for batch in batches {
+    chutes = Set.of(@winners(batch.code).map(rule => rule.chute)).keys()
+    for _ in 0..batch.count {
+      match chutes {
+        [] => left.push("for {batch.code.meant}: no rule")
+        [chute] => {
+          sent[Int(chute)] += 1
+          if @drop_parcel(edit holds, chute) is some(place) { left.push(place) }
+        }
+        else => left.push("for {batch.code.meant}: in conflict")
+      }
+    }
+  }
+
+  var rows = "\nChute  Sent  Holds  Capacity\n"
+  for i in 0..3 {
+    var limit = @capacities[i].map(room => "{room}") else "no limit"
+    if @capacities[i] == holds[i] { limit.add(" (fills)") }
+    if @is_full[i] { limit = "already full" }
+    numbers = "{sent[i]}".pad_end(6) + "{holds[i]}".pad_end(7)
+    rows.add("{Name.all[i].name.pad_end(7)}{numbers}{limit}\n")
+  }
+
+  if left.is_empty() { return (rows, "") }
+  entries = @places(batches)
+    .filter(place => left.has(place))
+    .map(place => { "  {left.count(other => other == place)} {place}\n" })
+
+  (rows, "\nParcels with nowhere to go ({left.size}):\n{entries.join("")}")
+}
+
 fn Depot.checked(self) -> CommandResult {
   rows = Set.of(@served).keys().map(code => "{@row(code)}\n").join("")
-  problems = @problems()
+  (chutes, unplaced) = @shift()
+  problems = @problems() + unplaced
   verdict = if problems.is_empty() { "No problems found." } else { "The plan has problems." }
   CommandResult {
     exit_code: if problems.is_empty() { 0 } else { 1 },
-    stdout: "Postcode  Prefix  Chute\n{rows}{problems}\n{verdict}\n",
+    stdout: "Postcode  Prefix  Chute\n{rows}{chutes}{problems}\n{verdict}\n",
   }
 }
 
 fn Depot.expected(self) -> CommandResult {
-  if not @served.is_empty() { return @checked() }
-  CommandResult { exit_code: 2, stderr: "chutecheck: -: the list has no postcodes\n" }
+  if not @served.is_empty() and @forecast_file() != "" { return @checked() }
+  file = if @served.is_empty() { "-" } else { "forecast" }
+  CommandResult { exit_code: 2, stderr: "chutecheck: {file}: the list has no postcodes\n" }
 }
 
 test "the command agrees with the model" (depot: Depot) with scenarios {
-  arguments = "plan -" + depot.full_names().map(name => " --full {name}").join("")
+  var arguments = "plan -" + depot.full_names().map(name => " --full {name}").join("")
   scenarios.run(main.main, autostart: false, files: [("plan", depot.plan_file())], () => {
+    if depot.forecast_file() is some(file) {
+      write_file("forecast", file)
+      arguments.add(" --parcels forecast")
+    }
+
     expect run_command(arguments, input: depot.codes_file()) == depot.expected()
   })
 }
@@ -183,6 +273,7 @@ fn expect_report(depot: Depot) {
     plan.parse(depot.plan_file()),
     served.parse(depot.codes_file()),
     Set.of(depot.full_names()),
+    depot.forecast_file().map(file => forecast.parse(file)),
   )
   expect report.render(findings) == depot.checked().stdout
 }
@@ -209,5 +300,26 @@ test "every way to link and fill three chutes agrees with the model" {
     overflows: [each(choices), each(choices), each(choices)],
     is_full: [each(false, true), each(false, true), each(false, true)],
     served: [:first],
+  })
+}
+
+test "every way to link and limit three chutes agrees with the model on a forecast" {
+  choices: [Name?; 5] = [none, :a, :b, :c, :undeclared]
+  rooms: [Room?; 3] = [none, 1, 5]
+  expect_report(Depot {
+    rules: [
+      ModelRule { prefix: :sector, chute: :a },
+      ModelRule { prefix: :district, chute: :b },
+      ModelRule { prefix: :e11, chute: :c },
+    ],
+    overflows: [each(choices), each(choices), each(choices)],
+    is_full: [false; 3],
+    served: [:first, :second, :neighbour],
+    capacities: [each(rooms), each(rooms), each(rooms)],
+    batches: [
+      ModelBatch { code: :first, count: 2 },
+      ModelBatch { code: :second, count: 3 },
+      ModelBatch { code: :neighbour, count: 4 },
+    ],
   })
 }

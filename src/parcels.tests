@@ -1,3 +1,6 @@
+import random
+import ./checker
+
 // Each chute is named by one letter, and takes the codes that begin with it.
 fn tally_of(entries: [Str], batches: Str, full: List<Text> = []) -> Tally {
   file = entries.map(entry => "chute {entry}\nrule {entry[..1]} -> {entry[..1]}\n").join("")
@@ -41,4 +44,48 @@ test "codes come first, then the ends of chains, then loops, and entries of 0 ar
     Unplaced { count: 4, place: :no_overflow("B") },
     Unplaced { count: 5, place: :in_loop(["L"]) },
   ]
+}
+
+type Digit = Int where 0 <= it <= 7
+
+// A capacity of 0 stands for none, and the overflows 6 and 7 aren't chutes.
+data Drawn { capacity: Digit, overflow: Digit?, is_full: Bool }
+
+// Lists each number with what it counts. A loop goes by its chutes, wherever it's shown from.
+fn Tally.numbers(self) -> List<Text> {
+  left = @unplaced.map(entry => match entry.place {
+    :in_loop(names) => "{names.sorted()} {entry.count}"
+    else => "{entry}"
+  })
+
+  (@loads.map((name, load) => "{name} {load.sent} {load.holds}") + left).sorted()
+}
+
+test "the numbers don't depend on the order of the lines in any file" (
+  chutes: [Drawn; 6],
+  counts: [(Digit, Digit); 12],
+  seed: u64,
+) {
+  // Code 6 is in conflict, and code 7 has no rule.
+  var lines: List<Text> = ["rule 6 -> 0", "rule 6 -> 1"], full = Set<Text>()
+  for i, chute in chutes {
+    var line = "chute {i}"
+    if chute.capacity > 0 { line.add(" capacity {chute.capacity}") }
+    if chute.overflow is some(next) { line.add(" overflow {next}") }
+    if chute.is_full { full.add("{i}") }
+    lines.extend([line, "rule {i} -> {i}"])
+  }
+
+  var batches = counts.map(((code, count)) => "{code},{count}")
+  var rng = random.new(seed), answers = Set<List<Text>>()
+  for _ in 0..5 {
+    rng.shuffle(edit lines)
+    rng.shuffle(edit batches)
+    parsed = forecast.parse(batches.join("\n"))
+    codes = Set.of(parsed.map(batch => copy batch.code)).keys()
+    findings = checker.check(plan.parse(lines.join("\n")), codes, full, parsed)
+    answers.add(findings.tally?.numbers() else panic("there's a forecast"))
+  }
+
+  expect answers.size == 1
 }

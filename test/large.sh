@@ -27,3 +27,19 @@ expect_line 'Overflow loops \(1\):'
 expect_line '  C0 -> C1 -> .* -> C99999 -> C0'
 expect_line 'Codes with no rule \(18000\):'
 expect_line 'Rules that never win \(50000\):'
+
+# Every code has a forecast, and each chute has room for 17 of the 18 parcels that it's sent. So the
+# extra ones ride all of the loop, or all of a chain that runs against the declared order.
+awk '{ print $0 ",1" }' codes > forecast
+sed 's/^chute.*/& capacity 17/' plan > loop
+check loop codes --parcels forecast
+expect_line 'C0 +18 +17 +17 \(fills\)'
+expect_line 'C99999 +0 +17 +17 \(fills\)'
+expect_line 'Parcels with nowhere to go \(100000\):'
+expect_line '  1 for D99999 17AA: no rule'
+expect_line '  82000 in the loop C0 -> C1 -> .* -> C99999 -> C0'
+
+awk '$1 == "chute" { $4 = "C" NR - 2 } { print }' loop > chain
+check chain codes --parcels forecast
+expect_line 'C99999 +0 +0 +17'
+expect_line "  99000 at C0: C-1 isn't a chute"
