@@ -126,6 +126,11 @@ pub fn Findings.is_fine(self) -> Bool {
     and not @has_unplaced_parcels()
 }
 
+pub spec fn Findings.can_be_shown(self) -> Bool {
+  (every names in @loops { not names.is_empty() })
+    and if @tally is some(tally) { tally.can_be_shown() }
+}
+
 pub spec fn ever_wins(plan: Plan, served: [Code], rule: Rule) -> Bool {
   plan.chutes.has(rule.chute) and any code in served { is_longest(plan, rule.prefix, code) }
 }
@@ -188,6 +193,7 @@ pub fn check(
 ) -> Findings {
   claim terminates
   claim never panics
+  claim result.can_be_shown()
 
   claim result.routes.size == served.size
   claim every i, found in result.routes {
@@ -235,6 +241,7 @@ pub fn check(
 
   claim result.is_fine() == (is_sound(plan, served, full) and not result.has_unplaced_parcels())
   claim (result.tally is none) == (batches is none)
+  claim if batches is some(all) and result.tally is some(tally) { tally.is_right(plan, full, all) }
 
   // A plan isn't called fine while a served code has no real chute with room to land in.
   claim if result.is_fine() {
@@ -243,6 +250,20 @@ pub fn check(
         and journey.end is :lands(name)
         and plan.chutes.has(name)
         and not full.has(name)
+    }
+  }
+
+  // Nor is it called fine unless the chutes hold every parcel that's forecast.
+  claim if result.is_fine() and batches is some(all) and result.tally is some(tally) {
+    tally.loads.values().sum(load => load.holds) == all.sum(batch => batch.count)
+  }
+
+  // No chute is counted on for room that it hasn't got.
+  claim if result.tally is some(tally) {
+    every name, load in tally.loads {
+      plan.chutes.get(name) is some(chute)
+        and (load.holds == 0 or not full.has(name))
+        and if chute.capacity is some(capacity) { load.holds <= capacity }
     }
   }
 

@@ -33,7 +33,12 @@ pub fn parse(file: Str) -> List<Batch> {
   }
 
   var batches = List<Batch>(), mistakes = List<Mistake>()
-  for line in source.lines(file) {
+  lines = source.lines(file)
+  for at, line in lines {
+    invariant if mistakes.is_empty() {
+      batches.size == at and every i in 0..at { parse_batch(lines[i].text) == batches[i] }
+    }
+
     batches.push(parse_batch(line.text)) catch e { mistakes.push(line.mistake(e.message)) }
   }
 

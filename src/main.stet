@@ -82,6 +82,16 @@ fn check_files(options: Options) -> checker.Findings {
       }
   }
 
+  claim before checker.check(_, _, _, checked) {
+    if checked is some(all) {
+      not all.is_empty() and any forecast.parse returned parsed { parsed == all }
+    } else {
+      options.parcels is none
+    }
+  }
+
+  claim if succeeds { result.can_be_shown() }
+
   sort_plan = load(options.plan.text(), options.plan.path(), plan.parse)
   full = full_chutes(sort_plan, options.full)
   codes = load_list(options.codes.text(), options.codes.path(), served.parse)

@@ -206,8 +206,21 @@ pub fn find_loops(chutes: Chutes) -> List<Loop> {
 
 // Returns the chutes from `start` up to the first that's been seen, and adds them to `seen`.
 fn unseen_chain(chutes: Chutes, edit seen: Set<Text>, start: Str) -> List<Text> {
+  claim is_chain(chutes, result) and every name in result { chutes.has(name) }
+  claim every name: Text { seen.has(name) == ((old seen).has(name) or result.has(name)) }
+  claim if chutes.has(start) { seen.has(start) }
+  claim every next: Text {
+    if comes_next(chutes, start, result, next) and chutes.has(next) { seen.has(next) }
+  }
+
   var path = List<Text>(), at: Text = start
   while chutes.has(at) and not seen.has(at) {
+    invariant is_chain(chutes, path) and comes_next(chutes, start, path, at)
+    invariant every name: Text { seen.has(name) == ((old seen).has(name) or path.has(name)) }
+    invariant every name in path { chutes.has(name) }
+    invariant path.size == 0 or seen.has(start)
+    decreases chutes.keys().count(name => not seen.has(name))
+
     seen.add(at)
     path.push(at)
     at = chutes[at].overflow else break
@@ -216,12 +229,49 @@ fn unseen_chain(chutes: Chutes, edit seen: Set<Text>, start: Str) -> List<Text> 
   path
 }
 
+pub spec fn is_in_loop(loops: [Loop], name: Text) -> Bool {
+  any found in loops { found.has(name) }
+}
+
+// Whether these are the plan's loops, with none left out.
+pub spec fn are_all_loops(chutes: Chutes, loops: [Loop]) -> Bool {
+  (every found in loops { is_loop(chutes, found) }) and every names: Loop {
+    if is_loop(chutes, names) { shows_whole(loops, names) }
+  }
+}
+
+// Whether any chute that one of these overflows to comes before it, or is in a loop.
+pub spec fn runs_upstream(chutes: Chutes, loops: [Loop], order: [Text]) -> Bool {
+  every i, name in order {
+    chutes.get(name) is some(chute)
+      and if chute.overflow is some(next) and chutes.has(next) {
+        order[..i].has(next) or is_in_loop(loops, next)
+      }
+  }
+}
+
 // Lists the chutes that aren't in a loop, each after the one that it overflows to.
 pub fn downstream_first(chutes: Chutes, loops: [Loop]) -> List<Text> {
+  proved require are_all_loops(chutes, loops)
+
+  claim every name, _ in chutes { result.has(name) or is_in_loop(loops, name) }
+  claim runs_upstream(chutes, loops, result)
+
   var order = List<Text>(), seen = Set<Text>()
-  for names in loops { seen.extend(names) }
+  for names in loops {
+    invariant every name in seen { is_in_loop(loops, name) }
+
+    seen.extend(names)
+  }
+
   for start, _ in chutes {
-    order.append(unseen_chain(chutes, edit seen, start).reversed())
+    invariant every name in seen { order.has(name) or is_in_loop(loops, name) }
+    invariant every name, _ in chutes { _rest.has(name) or seen.has(name) }
+    invariant runs_upstream(chutes, loops, order)
+
+    path = unseen_chain(chutes, edit seen, start)
+    proof chain_runs_upstream(chutes, loops, order, path)
+    order.append(path.reversed())
   }
 
   order

@@ -126,7 +126,7 @@ fn unplaced_section(tally: Tally) -> Text {
 }
 
 pub fn render(findings: Findings) -> Text {
-  proved require every names in findings.loops { not names.is_empty() }
+  proved require findings.can_be_shown()
 
   claim terminates
   claim never panics

@@ -57,3 +57,31 @@ proof fn loop_is_shown(chutes: Chutes, loops: [Loop], names: [Text]) {
     loops_that_meet_are_one(chutes, found, names)
   }
 }
+
+proof fn chain_runs_upstream(chutes: Chutes, loops: [Loop], order: [Text], path: List<Text>) {
+  require are_all_loops(chutes, loops), runs_upstream(chutes, loops, order)
+  require is_chain(chutes, path), every name in path { chutes.has(name) }
+  require if path.last() is some(last)
+      and chutes[last].overflow is some(next)
+      and chutes.has(next) {
+    order.has(next) or is_in_loop(loops, next) or path.has(next)
+  }
+
+  claim runs_upstream(chutes, loops, order + path.reversed())
+
+  if path.last() is some(last)
+      and chutes[last].overflow is some(next)
+      and path.find(next) is some(at) {
+    // A chain that runs into itself ends in a loop.
+    prove is_loop(chutes, path[at..])
+    prove shows_whole(loops, path[at..])
+    prove is_in_loop(loops, path[at..][0])
+  }
+
+  longer = order + path.reversed()
+  prove every i in order.size + 1..longer.size {
+    overflows_to(chutes, longer[i], longer[i - 1]) and longer[..i].has(longer[i - 1])
+  }
+
+  prove every i in 0..=order.size { longer[..i] == order[..i] }
+}
