@@ -8,6 +8,8 @@ import ./plan { Capacity, Chutes, Plan }
 import ./postcode { Code }
 import ./routing { Router, disagrees, is_covered, is_longest }
 
+part proofs/parcels
+
 // A number of parcels. It's wide enough that no forecast's counts can overflow it.
 pub type Total = i128 where it >= 0
 
@@ -406,4 +408,41 @@ pub fn tally(router: Router, full: Set<Text>, loops: [Loop], batches: [Batch]) -
   prove shift.tally.loads.values().sum(load => load.holds) >= 0
   prove shift.tally.total() <= i128.max_value()
   shift.tally
+}
+
+// Whether `other` has each of the plan's chutes and rules, on whatever line.
+pub spec fn has_lines_of(other: Plan, plan: Plan) -> Bool {
+  routing.has_rules_of(other, plan) and every name, chute in plan.chutes {
+    other.chutes.get(name) is some(twin)
+      and twin.overflow == chute.overflow
+      and twin.capacity == chute.capacity
+  }
+}
+
+// Reordering the plan or the forecast doesn't change what any chute is sent, or what it holds.
+pub proof fn order_is_ignored(
+  first: Plan,
+  second: Plan,
+  full: Set<Text>,
+  batches: [Batch],
+  reordered: [Batch],
+  a: Tally,
+  b: Tally,
+) {
+  require has_lines_of(first, second),
+    has_lines_of(second, first),
+    is_permutation(batches, reordered)
+  require a.is_right(first, full, batches), b.is_right(second, full, reordered)
+
+  claim every name: Text { a.loads.get(name) == b.loads.get(name) }
+
+  prove every name: Text {
+    sent_to(first, batches, name) == sent_to(second, reordered, name)
+  } by {
+    same_parcels_are_sent(first, second, batches, reordered, name)
+  }
+
+  same_overflows_are_followed(first, second, b)
+  holds_no_more(first, a, b)
+  holds_no_more(first, b, a)
 }
