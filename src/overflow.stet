@@ -216,8 +216,6 @@ fn unseen_chain(chutes: Chutes, edit seen: Set<Text>, start: Str) -> List<Text> 
   var path = List<Text>(), at: Text = start
   while chutes.has(at) and not seen.has(at) {
     invariant is_chain(chutes, path) and comes_next(chutes, start, path, at)
-    invariant every name: Text { seen.has(name) == ((old seen).has(name) or path.has(name)) }
-    invariant every name in path { chutes.has(name) }
     invariant path.size == 0 or seen.has(start)
     decreases chutes.keys().count(name => not seen.has(name))
 
@@ -258,16 +256,11 @@ pub fn downstream_first(chutes: Chutes, loops: [Loop]) -> List<Text> {
   claim runs_upstream(chutes, loops, result)
 
   var order = List<Text>(), seen = Set<Text>()
-  for names in loops {
-    invariant every name in seen { is_in_loop(loops, name) }
-
-    seen.extend(names)
-  }
+  for names in loops { seen.extend(names) }
 
   for start, _ in chutes {
     invariant every name in seen { order.has(name) or is_in_loop(loops, name) }
     invariant every name, _ in chutes { _rest.has(name) or seen.has(name) }
-    invariant runs_upstream(chutes, loops, order)
 
     path = unseen_chain(chutes, edit seen, start)
     proof chain_runs_upstream(chutes, loops, order, path)

@@ -394,7 +394,6 @@ pub fn tally(router: Router, full: Set<Text>, loops: [Loop], batches: [Batch]) -
   claim result.is_right(router.plan, full, batches)
   claim result.can_be_shown()
 
-  proof sum_bounds(batches, batch => batch.count, 0, 1_000_000_000)
   var shift = Shift { plan: router.plan, full, batches, tally: send(router, full, batches) }
   shift.run_chains(loops)
   for at, names in loops {

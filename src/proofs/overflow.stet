@@ -74,14 +74,5 @@ proof fn chain_runs_upstream(chutes: Chutes, loops: [Loop], order: [Text], path:
       and path.find(next) is some(at) {
     // A chain that runs into itself ends in a loop.
     prove is_loop(chutes, path[at..])
-    prove shows_whole(loops, path[at..])
-    prove is_in_loop(loops, path[at..][0])
   }
-
-  longer = order + path.reversed()
-  prove every i in order.size + 1..longer.size {
-    overflows_to(chutes, longer[i], longer[i - 1]) and longer[..i].has(longer[i - 1])
-  }
-
-  prove every i in 0..=order.size { longer[..i] == order[..i] }
 }

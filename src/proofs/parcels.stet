@@ -5,16 +5,6 @@
 // leaves nothing more for any of them to hold.
 part of parcels
 
-proof fn sum_of_one(names: [Text], wanted: Text, count: Int) {
-  require names.all_distinct(name => name)
-  decreases names.size
-
-  claim names.sum(name => if name == wanted { count } else { 0 })
-    == if names.has(wanted) { count } else { 0 }
-
-  if names.size > 0 { sum_of_one(names[..names.size - 1], wanted, count) }
-}
-
 spec fn moved_from(moves: [Move], chute: Text) -> Int {
   moves.sum(move => if move.from == chute { move.count } else { 0 })
 }
@@ -37,19 +27,7 @@ proof fn comes_from_feeders(plan: Plan, names: [Text], moves: [Move], chute: Tex
 
   if moves.last() is some(last) {
     earlier = moves[..moves.size - 1]
-    added = if last.to == chute { last.count } else { 0 }
     comes_from_feeders(plan, names, earlier, chute)
-    sum_of_one(names, last.from, added)
-    prove every name in names {
-      moved_from(moves, name)
-        == moved_from(earlier, name) + if name == last.from { last.count } else { 0 }
-    }
-
-    prove every name in names {
-      (if overflows_to(plan.chutes, name, chute) { moved_from(moves, name) } else { 0 })
-        == (if overflows_to(plan.chutes, name, chute) { moved_from(earlier, name) } else { 0 })
-          + if name == last.from { added } else { 0 }
-    }
   }
 }
 
@@ -98,10 +76,6 @@ proof fn jam_spreads(plan: Plan, a: Tally, from: Text, to: Text) {
   require a.follows_overflows(plan)
 
   claim if a.is_jammed(from) and overflows_to(plan.chutes, from, to) { a.is_jammed(to) }
-
-  prove every left in a.unplaced {
-    if left.place is :in_loop(names) { overflow.is_trap(plan.chutes, names) }
-  }
 }
 
 proof fn more_comes_from_feeders(plan: Plan, a: Tally, b: Tally, chute: Text) {
@@ -138,10 +112,6 @@ proof fn more_comes_from_feeders(plan: Plan, a: Tally, b: Tally, chute: Text) {
 
 proof fn feeds_one_chute(plan: Plan, a: Tally, b: Tally, from: Text) {
   claim plan.chutes.keys().sum(to => feeds_more(plan, a, b, from, to)) <= passes_more(a, b, from)
-
-  if plan.chutes.get(from) is some(chute) and chute.overflow is some(next) {
-    sum_of_one(plan.chutes.keys(), next, passes_more(a, b, from))
-  }
 }
 
 proof fn holds_no_more(plan: Plan, a: Tally, b: Tally) {
@@ -170,6 +140,8 @@ proof fn holds_no_more(plan: Plan, a: Tally, b: Tally) {
     from => names.sum(to => feeds_more(plan, a, b, from, to)),
     to => names.sum(from => feeds_more(plan, a, b, from, to)),
   )
+
+  // What's passed on is on both sides, and cancels out.
   prove names.sum(name => holds_more(a, b, name)) <= 0
 }
 
@@ -179,11 +151,6 @@ proof fn same_code_goes_to(first: Plan, second: Plan, code: Code, chute: Text) {
   claim goes_to(first, code, chute) == goes_to(second, code, chute)
 
   prove every name: Text { first.chutes.has(name) == second.chutes.has(name) }
-  prove every prefix: Code {
-    is_longest(first, prefix, code) == is_longest(second, prefix, code)
-  }
-
-  prove every prefix: Code { disagrees(first, prefix) == disagrees(second, prefix) }
 }
 
 proof fn same_parcels_are_sent(
@@ -204,12 +171,6 @@ proof fn same_parcels_are_sent(
   } by {
     same_code_goes_to(first, second, batch.code, chute)
   }
-
-  permutation_sum(batches, reordered, batch => if goes_to(first, batch.code, chute) {
-    batch.count
-  } else {
-    0
-  })
 }
 
 proof fn same_overflows_are_followed(first: Plan, second: Plan, b: Tally) {
