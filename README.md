@@ -1,9 +1,9 @@
 # chutecheck
 
 Checks a parcel depot's sort plan before a shift. It shows where each served postcode would land,
-and what's wrong with the plan.
+and what's wrong with the plan. Given the shift's forecast, it also shows which chutes will fill.
 
-    chutecheck PLAN CODES [--full CHUTE,...]
+    chutecheck PLAN CODES [--full CHUTE,...] [--parcels FILE]
 
 Build it with `stet release -o out/chutecheck`, and try it on a plan that has a few mistakes:
 
@@ -35,18 +35,41 @@ Build it with `stet release -o out/chutecheck`, and try it on a plan that has a 
 
 It also reports overflows to an unknown chute, and codes that only reach full chutes.
 
+With `--parcels examples/parcels.txt` in place of `--full North`, the report gains a second table
+and a last section:
+
+    Chute  Sent  Holds  Capacity
+    North  610   400    400 (fills)
+    East   30    30     no limit
+    West   0     0      no limit
+    Spare  20    200    200 (fills)
+
+    ...
+
+    Parcels with nowhere to go (42):
+      12 for M1 1AE: no rule
+      30 at Spare: no overflow
+
+Sent counts the parcels that rules send straight to a chute, and Holds those that end there. A chute
+takes parcels up to its capacity, or none if it's in `--full`, and the rest ride on along its
+overflow chain. In a loop they take any room that it has, and the rest are left there. Parcels with
+nowhere to go are a problem, but a chute that merely fills isn't. The forecast changes neither the
+postcode table nor the other sections.
+
 | Exit code | Meaning |
 |-|-|
 | 0 | No problems were found. |
 | 1 | The report lists problems. |
-| 2 | Nothing was checked, because of a wrong argument, an unreadable file, a malformed line or a list with no postcodes. |
+| 2 | Nothing was checked, because of a wrong argument, an unreadable file, a malformed line or a list or forecast with no postcodes. |
 | 3 | The report couldn't be written. |
 
 ## The files
-Both are UTF-8 text. Blank lines are skipped, and so are lines that begin with `#`. Byte order marks
+All are UTF-8 text. Blank lines are skipped, and so are lines that begin with `#`. Byte order marks
 at the very start of any line are ignored, so files that were saved on Windows can be joined. A mark
 anywhere else in a postcode's line is malformed. Each joined file has to end in a line break: if it
-ends in a comment without one, the next file's first line becomes part of that comment.
+ends in a comment without one, the next file's first line becomes part of that comment. A comment
+with a mark after its `#` is malformed for that reason, but **nothing warns if the next file has no
+mark.**
 
 **CODES** has one postcode on each line. Pass `-` to read it from standard input. A list with no
 postcodes is refused, since that means that an export failed.
@@ -62,10 +85,17 @@ second of them isn't checked.
 |-|-|
 | `chute Spare` | There's a chute named Spare. |
 | `chute North overflow Spare` | There's a chute named North, and Spare takes its parcels when it's full. |
+| `chute North capacity 400 overflow Spare` | The same, and North holds 400 parcels. The two parts come in either order, or alone. |
 | `rule N1 -> North` | Codes that begin with N1 go to North, unless a longer prefix matches. |
 
 A chute's name is one word with no comma, and its case matters. An empty plan is checked, and leaves
-every code with no rule.
+every code with no rule. A capacity is from 1 to 1000000000, in the digits 0 to 9 alone, and a chute
+without one has no limit. Without `--parcels`, capacities are only checked for their form.
+
+**The forecast** has lines such as `N1 9GU,120`. The code follows the rules of CODES, and spaces and
+tabs around the comma are ignored. The count is written like a capacity, but may be 0. A repeated
+code's counts add up, and a code that isn't served is routed too. A forecast with no postcodes is
+refused.
 
 Postcodes and prefixes are made of the letters A to Z, digits, hyphens and spaces. Case is ignored,
 spaces at either end are dropped, and several spaces count as one. **A space inside a code counts,**
@@ -82,7 +112,8 @@ so write codes as they're printed on the label. Quotes let a prefix end in a spa
 the plan can still be called fine.
 
 ## What's proved, and what's tested
-These are proved of the findings, for any plan, served codes and full chutes, once they've been read:
+These are proved of the findings, for any plan, served codes, full chutes and forecast, once they've
+been read:
 - A code goes by the longest valid prefix that it begins with, whatever order the rules are in.
 - A rule that names an unknown chute is listed as invalid, and never routes a parcel.
 - The rules listed as conflicting are exactly the valid ones whose equal prefixes disagree, and a
@@ -95,18 +126,29 @@ These are proved of the findings, for any plan, served codes and full chutes, on
 - The overflows listed as unknown are exactly those that name no chute, each once and with its line.
 - A parcel lands in the first chute with room along its overflow chain, if there is one. The codes
   listed as only reaching full chutes are exactly those whose chain has none.
+- Each chute's Sent is the number of parcels whose codes the rules send there.
+- The Holds and the parcels with nowhere to go add up to the forecast. Each parcel that reaches a
+  chute is held, passed to its overflow or listed as left there.
+- No chute holds more than its capacity, one that's already full holds nothing, and no parcel passes
+  a chute that ends with room.
+- Each entry for parcels with nowhere to go is above 0, and its reason is true. If it's for a code,
+  it has all of that code's parcels. If it's for a chute or a loop, there's no room left there.
+- Sent and Holds don't depend on the order of the lines in any file. So nor does the total with
+  nowhere to go.
 - A plan is judged fine exactly when every served code lands, every rule is valid and wins some
-  served code, no prefixes conflict, every overflow names a chute, and there's no loop.
+  served code, no prefixes conflict, every overflow names a chute, there's no loop, and no forecast
+  parcel has nowhere to go.
 - Working out the findings and wording the report always end, and can't crash unless memory runs out.
 
 These are proved of the rest of the command:
 - Once a file has been split into lines, without its comments and blanks, no line is dropped. CODES
   is malformed just if a line has a tab or a second gap inside it, or isn't a postcode. Otherwise it
   gives each of its codes once and no others. A PLAN that's accepted has as many chutes and rules as
-  it has lines.
+  it has lines, and a forecast gives one code and count for each line.
 - The full chutes are exactly those that `--full` names, ignoring spaces around a name. The names
   are refused just if one of them isn't a chute.
-- There's no report unless at least one postcode was checked.
+- There's no report unless at least one postcode was checked. With `--parcels`, there's none unless
+  a forecast with a postcode was checked too.
 - Once a plan has been checked, the report is printed and ends with the verdict, and the exit code
   is 0 if the plan is fine and 1 if it isn't. If writing the report fails, it's 3. (A closed pipe,
   as after `| head`, ends the command with 141 instead, which is only tested.)
@@ -114,12 +156,16 @@ These are proved of the rest of the command:
 These are only tested:
 - Reading the command line and the files, splitting them into lines, ignoring byte order marks, what
   each line means, the rest of the handling of case and spaces, and the messages for bad input.
+- That each place where parcels are left is listed once, with a number that doesn't depend on the
+  order of the lines.
 - The wording of the report above its last line: that each finding is printed, under the right
   heading and in what order.
 
-The tests compare the whole report with a separate model's, on generated plans, on pairs of rules
-with overlapping prefixes, and on every way to link and fill three chutes. They also read generated
-files with every kind of space and line break, with and without byte order marks.
+The tests compare the whole report with a separate model's, on generated plans and forecasts, on pairs
+of rules with overlapping prefixes, and on every way to link and fill three chutes. The model sorts
+parcels one at a time. The tests also read generated files with every kind of space and line break,
+with and without byte order marks.
 
 test/large.sh runs 1.8 million codes against 149,000 rules, which takes about 3 seconds and 500 MB.
 Each full chute that a code passes adds to that: if every code passes 20, it takes nearly 4 GB.
+A forecast for every code adds about a second and 100 MB, even along a chain of 100,000 chutes.

@@ -1,8 +1,8 @@
 # The early shift, with a few mistakes
-chute North overflow Spare
+chute North capacity 400 overflow Spare
 chute East overflow West
 chute West overflow East
-chute Spare
+chute Spare capacity 200
 
 rule N -> North
 rule N1 -> Nroth
