@@ -1,7 +1,11 @@
 # Notes
 
 ## Open questions about the spec
-None.
+1. **Should `--only` also leave other areas' codes out of the lists of problems?** Here it doesn't.
+   The ticket says that the report "leaves the others out", but SPEC.md says that every served code
+   with no rule must be listed, and rules 4 and 7 below ask for exact lists and a verdict on the
+   whole plan. Changing one area's rules can also strand another's codes. So `--only LS6` still lists
+   an `M1 1AE` that has no rule, and exits with 1. The cost is that those lists can be long.
 
 ## Rules that must always hold
 1. A code goes by the longest valid prefix that it begins with, whatever order the rules are in.
@@ -24,6 +28,11 @@ None.
 13. The numbers of parcels don't depend on the order of the lines in any file.
 14. Capacities and the forecast never change the postcode table, or any list of problems but
     "Parcels with nowhere to go".
+15. With `--only`, the postcode table has a row for each served code that begins with one of the
+    prefixes, once and in the order of CODES, and for no other.
+16. A row says the same with `--only` as without it, apart from its padding.
+17. Prefixes that `--only` accepts never change the chute table, a list of problems, the verdict or
+    the exit code.
 
 ## Other rules that a user would notice
 - The space inside a code counts, so `E11AA` isn't `E1 1AA`, and a bare `E1` doesn't match `"E1 "`.
@@ -44,8 +53,8 @@ None.
 - Declaring a chute twice is a malformed line, even if the two agree.
 - All the malformed lines of a file are reported together. CODES isn't read until PLAN is well formed.
 - Mistakes in PLAN come first, then those in `--full`, then those in CODES, then those in the
-  forecast. Only the first of these that has any is reported. A list or a forecast that only has
-  malformed lines is refused for those, and not for having no postcodes.
+  forecast, then those in `--only`. Only the first of these that has any is reported. A list or a
+  forecast that only has malformed lines is refused for those, and not for having no postcodes.
 - A line of CODES that has both a forbidden gap and a forbidden character is reported for the gap.
 - A forecast's line is split at its first comma, so `N1 9GU,1,200` has a bad count. Spaces of any
   kind may surround that comma. If both the code and the count are bad, the code is reported.
@@ -53,6 +62,9 @@ None.
   there's none on what they add up to.
 - In both tables, a cell of more than 20 characters sticks out of its column.
 - Spaces around a name in `--full` are ignored. An unknown or empty name is refused, with exit code 2.
+- An empty `--only ""` is blank, and is refused, although a rule's `""` matches every code.
+- All the refused prefixes of `--only` are reported together, in the order they were typed.
+- The argument after `--only` is always its prefix, even if it begins with a hyphen, as a code may.
 - A comment needs a line of its own, since `#` may be part of a chute's name.
 - The words `chute`, `capacity`, `overflow` and `rule` may be in any case, and may be chutes' names.
 - Lines may end in LF, CR LF or CR, or in any other Unicode line break (VT, FF, NEL, LS or PS). Line
