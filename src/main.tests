@@ -5,6 +5,7 @@ const plan_file = "chute A overflow B\nchute B overflow C\nchute C\nrule N -> A\
 const north = "chute North\nrule N -> North\n"
 const mark = "\u{feff}"  // A byte order mark.
 
+const bad_chute = "expected chute NAME, then capacity NUMBER, overflow NAME, both or neither"
 const bad_code = "a postcode can only have the letters A to Z, digits, hyphens and spaces"
 const several_codes = "put one postcode on each line, with one space in it at most"
 const no_codes = "the list has no postcodes"
@@ -72,10 +73,8 @@ test "input that can't be checked exits with 2, and prints no report" with scena
   with_tool(() => {
     write_file("bad", "chute\n\nrule N")
     write_file("binary", [u8(0xff), 0xfe])
-    expect run_command("bad codes") == refused([
-      "bad:1: expected chute NAME, or chute NAME overflow NAME",
-      "bad:3: expected rule PREFIX -> CHUTE",
-    ])
+    expect run_command("bad codes")
+      == refused(["bad:1: {bad_chute}", "bad:3: expected rule PREFIX -> CHUTE"])
 
     expect run_command("plan -", input: "N1\nN2;N3") == refused(["-:2: {bad_code}"])
     expect run_command("plan binary") == refused(["binary: the text isn't UTF-8"])
@@ -297,5 +296,14 @@ test "the forecast isn't read until the rest of the input is accepted" with scen
     expect run_command(command, input: "N1?") == refused(["-:1: {bad_code}"])
     expect run_command(command, input: "") == refused(["-: {no_codes}"])
     expect run_command(command, input: "N1") == refused(["missing: no such file or folder"])
+  })
+}
+
+test "a misspelled part of a chute's line gets a message that shows both parts" with scenarios {
+  with_tool(() => {
+    for part in ["capcity 400", "overflw Spare", "overflow Spare capcity 400"] {
+      write_file("bad", "chute North {part}\nrule LS -> North\n")
+      expect run_command("bad codes") == refused(["bad:1: {bad_chute}"])
+    }
   })
 }

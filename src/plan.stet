@@ -20,7 +20,7 @@ pub fn Plan.is_valid(self, rule: Rule) -> Bool { @chutes.has(rule.chute) }
 
 table Malformed | message: Str {
   keyword       | "a line has to begin with chute, rule or #"
-  chute         | "expected chute NAME, or chute NAME overflow NAME"
+  chute         | "expected chute NAME, then capacity NUMBER, overflow NAME, both or neither"
   parts         | "expected chute NAME capacity NUMBER, with one overflow NAME at most"
   capacity      | "a capacity has to be from 1 to 1000000000, in the digits 0 to 9 alone"
   rule          | "expected rule PREFIX -> CHUTE"
