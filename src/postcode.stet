@@ -14,14 +14,18 @@ pub fn parse(written: Str) -> Code? {
   Code.of(code)
 }
 
+// Reads the beginning of a code, as `parse` does, except that a space at its end counts.
+pub fn parse_beginning(written: Str) -> Code? {
+  code = try parse(written)
+  (_, trailing_space) = unicode.split_suffix_where(written, c => c.is_space())
+  if trailing_space.is_empty() { code } else { Code.of("{code} ") }
+}
+
 // Quotes let a prefix end in a space, so that "E1 " leaves out E11, or be empty and match anything.
 pub fn parse_prefix(written: Str) -> Code? {
   quoted = unicode.trim(written).strip_prefix("\"") else return parse(written)
   inside = try quoted.strip_suffix("\"")
-  if inside.is_empty() { return "" }
-  code = try parse(inside)
-  (_, trailing_space) = unicode.split_suffix_where(inside, c => c.is_space())
-  if trailing_space.is_empty() { code } else { Code.of("{code} ") }
+  if inside.is_empty() { "" } else { parse_beginning(inside) }
 }
 
 // Writes a prefix as a plan would have it.
