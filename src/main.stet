@@ -1,27 +1,34 @@
-// chutecheck PLAN CODES [--full CHUTE,...] [--parcels FILE]
+// chutecheck PLAN CODES [--full CHUTE,...] [--parcels FILE] [--only PREFIX]...
 //
 // Reads a sort plan, the served postcodes and any forecast, and prints the report. Only this module
 // uses ports.
 import cli
 import io
 import unicode
+import ./area { Area }
 import ./checker
 import ./forecast
 import ./plan { Plan }
+import ./postcode { Code }
 import ./report
 import ./served
 import ./source
 
 // Shows where each served postcode would land, and what's wrong with the sort plan.
 data Options {
-  plan: cli.File,         // lines such as "chute B capacity 400 overflow A" and "rule SW1 -> B"
-  codes: cli.FileOrDash,  // one postcode on each line, or - for standard input
-  full: List<Text>,       // treat these chutes as full, as in --full A,B
-  parcels: cli.File?,     // show which chutes will fill, from lines such as "N1 9GU,120"
+  plan: cli.File,           // lines such as "chute B capacity 400 overflow A" and "rule SW1 -> B"
+  codes: cli.FileOrDash,    // one postcode on each line, or - for standard input
+  full: List<Text>,         // treat these chutes as full, as in --full A,B
+  parcels: cli.File?,       // show which chutes will fill, from lines such as "N1 9GU,120"
+  only: List<cli.AnyText>,  // give a row just to the codes that begin with this prefix
 }
 
 Options is cli.Cli {
-  plan as "PLAN", codes as "CODES", full as "-f --full CHUTES", parcels as "--parcels FILE"
+  plan as "PLAN",
+  codes as "CODES",
+  full as "-f --full CHUTES",
+  parcels as "--parcels FILE",
+  only as "--only PREFIX"
 }
 
 // Input that can't be checked, with a message for each thing that's wrong.
@@ -73,7 +80,15 @@ fn full_chutes(plan: Plan, arguments: [Text]) -> Set<Text> {
   Set.of(names)
 }
 
-fn check_files(options: Options) -> checker.Findings {
+// Returns none if there's no --only.
+fn chosen_area(arguments: [cli.AnyText], codes: [Code]) -> Area? {
+  if arguments.is_empty() { return none }
+  area.select(arguments.map(argument => argument.text()), codes) catch e {
+    fail BadInput { messages: e.messages.map(message => "--only: {message}") }
+  }
+}
+
+fn check_files(options: Options) -> (checker.Findings, Area?) {
   claim before checker.check(checked_plan, checked_codes, checked_full, _) {
     (any plan.parse returned parsed { identical(parsed, checked_plan) })
       and (any served.parse returned parsed { parsed == checked_codes })
@@ -90,13 +105,14 @@ fn check_files(options: Options) -> checker.Findings {
     }
   }
 
-  claim if succeeds { result.can_be_shown() }
+  claim if succeeds { result.0.can_be_shown() }
 
   sort_plan = load(options.plan.text(), options.plan.path(), plan.parse)
   full = full_chutes(sort_plan, options.full)
   codes = load_list(options.codes.text(), options.codes.path(), served.parse)
   batches = options.parcels.map(file => load_list(file.text(), file.path(), forecast.parse))
-  checker.check(sort_plan, codes, full, batches)
+  only = chosen_area(options.only, codes)
+  (checker.check(sort_plan, codes, full, batches), only)
 }
 
 fn main() -> u8 {
@@ -108,22 +124,22 @@ fn main() -> u8 {
   }
 
   // The report on those findings is all that's printed.
-  claim after checker.check returned findings { report.render(findings) called }
-  claim every report.render(_) returned text { result == 3 or io.printed() == text.bytes }
+  claim after checker.check returned findings { report.render(findings, _) called }
+  claim every report.render(_, _) returned text { result == 3 or io.printed() == text.bytes }
 
   // There's never a verdict on a plan that no code was tried on.
-  claim before report.render(findings) { not findings.routes.is_empty() }
+  claim before report.render(findings, _) { not findings.routes.is_empty() }
 
   // Apart from --help and a wrong command line, a run that checks nothing exits with 2.
   claim cli.read failed or checker.check called or (result == 2 and io.with_stdout never called)
 
   options = cli.read<Options>("chutecheck") catch e { return cli.report(e) }
-  findings = check_files(options) catch e {
+  (findings, only) = check_files(options) catch e {
     for message in e.messages { io.print_error("chutecheck: {message}") }
     return 2
   }
 
-  rendered = report.render(findings)
+  rendered = report.render(findings, only)
   io.with_stdout(add => add(rendered)) catch e {
     return io.report(3, "chutecheck: the report is incomplete: {e}")
   }

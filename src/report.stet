@@ -1,5 +1,6 @@
 // Words the findings for the supervisor: tables of routes and chutes, and then each kind of
 // problem.
+import ./area { Area }
 import ./checker { Findings, Route }
 import ./overflow { Journey, Loop }
 import ./parcels { Load, Place, Tally }
@@ -42,6 +43,11 @@ fn route_table(routes: [Route]) -> Text {
   }
 
   text
+}
+
+fn area_table(routes: [Route], area: Area) -> Text {
+  shown = routes.filter(route => area.has(route.code))
+  route_table(shown) + "Showing {shown.size} of {routes.size} codes.\n"
 }
 
 fn show_limit(load: Load) -> Text {
@@ -125,7 +131,8 @@ fn unplaced_section(tally: Tally) -> Text {
   section("Parcels with nowhere to go", entries, count: tally.unplaced.sum(left => left.count))
 }
 
-pub fn render(findings: Findings) -> Text {
+// An area only narrows the postcode table. The problems and the verdict are the whole plan's.
+pub fn render(findings: Findings, only: Area? = none) -> Text {
   proved require findings.can_be_shown()
 
   claim terminates
@@ -140,7 +147,7 @@ pub fn render(findings: Findings) -> Text {
     "line {found.line}: {found.chute} overflows to {found.overflow}"
   })
 
-  route_table(findings.routes)
+  (only.map(area => area_table(findings.routes, area)) else route_table(findings.routes))
     + (findings.tally.map(chute_table) else "")
     + section("Overflow loops", findings.loops.map(show_loop))
     + section("Overflows to an unknown chute", unknown_overflows)
