@@ -1,5 +1,6 @@
 // Compares the whole command with a slow model of the spec, which shares no code with it.
 import server/scenarios { CommandResult, run_command, write_file }
+import ./area
 import ./checker
 import ./forecast
 import ./main
@@ -238,8 +239,33 @@ fn Depot.shift(self) -> (Text, Text) {
   (rows, "\nParcels with nowhere to go ({left.size}):\n{entries.join("")}")
 }
 
-fn Depot.checked(self) -> CommandResult {
-  rows = Set.of(@served).keys().map(code => "{@row(code)}\n").join("")
+// How --only would be given this prefix, which is as it's written inside a rule's quotes.
+fn Prefix.typed(self) -> Text { @written.replace("\"", "") }
+
+fn Depot.rows(self, only: [Prefix]) -> Text {
+  codes = Set.of(@served).keys()
+  if only.is_empty() { return codes.map(code => "{@row(code)}\n").join("") }
+  shown = codes.filter(code => only.any(prefix => code.meant.starts_with(prefix.meant)))
+  shown.map(code => "{@row(code)}\n").join("") + "Showing {shown.size} of {codes.size} codes.\n"
+}
+
+// Returns why --only refuses the prefix, or none if it doesn't.
+fn Depot.refusal(self, prefix: Prefix) -> Text? {
+  if prefix == :anything { return "is blank" }
+  if @served.any(code => code.meant.starts_with(prefix.meant)) { return none }
+  "begins no served code"
+}
+
+fn Depot.checked(self, only: List<Prefix> = []) -> CommandResult {
+  refusals = only.filter_map(prefix => {
+    "chutecheck: --only: the prefix \"{prefix.typed()}\" {try @refusal(prefix)}\n"
+  })
+
+  if not refusals.is_empty() {
+    return CommandResult { exit_code: 2, stderr: refusals.join("") }
+  }
+
+  rows = @rows(only)
   (chutes, unplaced) = @shift()
   problems = @problems() + unplaced
   verdict = if problems.is_empty() { "No problems found." } else { "The plan has problems." }
@@ -249,36 +275,53 @@ fn Depot.checked(self) -> CommandResult {
   }
 }
 
-fn Depot.expected(self) -> CommandResult {
-  if not @served.is_empty() and @forecast_file() != "" { return @checked() }
+fn Depot.expected(self, only: List<Prefix>) -> CommandResult {
+  if not @served.is_empty() and @forecast_file() != "" { return @checked(only) }
   file = if @served.is_empty() { "-" } else { "forecast" }
   CommandResult { exit_code: 2, stderr: "chutecheck: {file}: the list has no postcodes\n" }
 }
 
-test "the command agrees with the model" (depot: Depot) with scenarios {
+fn expect_command(depot: Depot, only: List<Prefix> = []) {
   var arguments = "plan -" + depot.full_names().map(name => " --full {name}").join("")
+  for prefix in only { arguments.add(" --only '{prefix.typed()}'") }
   scenarios.run(main.main, autostart: false, files: [("plan", depot.plan_file())], () => {
     if depot.forecast_file() is some(file) {
       write_file("forecast", file)
       arguments.add(" --parcels forecast")
     }
 
-    expect run_command(arguments, input: depot.codes_file()) == depot.expected()
+    expect run_command(arguments, input: depot.codes_file()) == depot.expected(only)
   })
 }
 
+test "the command agrees with the model" (depot: Depot) with scenarios { expect_command(depot) }
+
+test "the command agrees with the model on --only" (depot: Depot, only: List<Prefix>)
+    with scenarios {
+  expect_command(depot, only)
+}
+
 // This needs no simulated machine, so even a quick run tries many depots.
-fn expect_report(depot: Depot) {
+fn expect_report(depot: Depot, only: List<Prefix> = []) {
+  codes = served.parse(depot.codes_file())
   findings = checker.check(
     plan.parse(depot.plan_file()),
-    served.parse(depot.codes_file()),
+    codes,
     Set.of(depot.full_names()),
     depot.forecast_file().map(file => forecast.parse(file)),
   )
-  expect report.render(findings) == depot.checked().stdout
+
+  typed = only.map(prefix => prefix.typed())
+  chosen: area.Area? = if only.is_empty() { none } else { area.select(typed, codes) }
+  expect report.render(findings, chosen) == depot.checked(only).stdout
 }
 
 test "the report agrees with the model" (depot: Depot) { expect_report(depot) }
+
+// Most generated lists have a prefix that's refused. This keeps the others, so there's a report.
+test "the report on an area agrees with the model" (depot: Depot, only: List<Prefix>) {
+  expect_report(depot, only.filter(prefix => depot.refusal(prefix) is none))
+}
 
 // Generated depots are seldom sound, or have just one fault. The next two tests have plenty.
 test "every plan of two rules agrees with the model, for any two codes" {

@@ -43,3 +43,17 @@ awk '$1 == "chute" { $4 = "C" NR - 2 } { print }' loop > chain
 check chain codes --parcels forecast
 expect_line 'C99999 +0 +0 +17'
 expect_line "  99000 at C0: C-1 isn't a chute"
+
+# --only shows one district, and then 20,000 of them, and then every code.
+check plan codes --only 'd7 ' --full C7,C8
+expect_line 'D7 17AA   "D7 "   C7 \(full\) -> C8 \(full\) -> C9'
+expect_line 'Showing 18 of 1800000 codes\.'
+expect_line 'Codes with no rule \(18000\):'
+
+eval "set -- $(awk 'BEGIN { for (i = 0; i < 100000; i += 5) printf "\"--only=d%d \" ", i }')"
+check plan codes "$@"
+expect_line 'Showing 360000 of 1800000 codes\.'
+
+check loop codes --only d --parcels forecast
+expect_line 'Showing 1800000 of 1800000 codes\.'
+expect_line 'Parcels with nowhere to go \(100000\):'
