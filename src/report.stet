@@ -22,7 +22,7 @@ fn show_journey(journey: Journey) -> Text {
 // A longer cell sticks out of its column, so that one stray line can't pad all the others.
 const max_column_width = 20
 
-fn route_table(routes: [Route]) -> Text {
+fn route_table(routes: [read Route]) -> Text {
   var code_width = "Postcode".size, prefix_width = "Prefix".size
   for route in routes {
     code_width = max(code_width, min(route.code.size, max_column_width))
@@ -45,9 +45,22 @@ fn route_table(routes: [Route]) -> Text {
   text
 }
 
-fn area_table(routes: [Route], area: Area) -> Text {
-  shown = routes.filter(route => area.has(route.code))
-  route_table(shown) + "Showing {shown.size} of {routes.size} codes.\n"
+// The routes are borrowed, since an area may have millions of them.
+fn shown_routes(routes: [Route], only: Area?) -> List<read Route> {
+  var shown = List<read Route>()
+  for route in routes {
+    if only is some(area) and not area.has(route.code) { continue }
+    shown.push(route)
+  }
+
+  shown
+}
+
+fn postcode_table(routes: [Route], only: Area?) -> Text {
+  shown = shown_routes(routes, only)
+  var text = route_table(shown)
+  if only is not none { text.add("Showing {shown.size} of {routes.size} codes.\n") }
+  text
 }
 
 fn show_limit(load: Load) -> Text {
@@ -147,7 +160,7 @@ pub fn render(findings: Findings, only: Area? = none) -> Text {
     "line {found.line}: {found.chute} overflows to {found.overflow}"
   })
 
-  (only.map(area => area_table(findings.routes, area)) else route_table(findings.routes))
+  postcode_table(findings.routes, only)
     + (findings.tally.map(chute_table) else "")
     + section("Overflow loops", findings.loops.map(show_loop))
     + section("Overflows to an unknown chute", unknown_overflows)
