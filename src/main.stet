@@ -105,6 +105,19 @@ fn check_files(options: Options) -> (checker.Findings, Area?) {
     }
   }
 
+  // The area is the one that --only gives, among the codes that are checked.
+  claim if succeeds {
+    if result.1 is some(only) {
+      any area.select(typed, codes) returned selected {
+        typed == options.only.map(argument => argument.text())
+          and identical(selected, only)
+          and checker.check(_, codes, _, _) called
+      }
+    } else {
+      options.only.is_empty()
+    }
+  }
+
   claim if succeeds { result.0.can_be_shown() }
 
   sort_plan = load(options.plan.text(), options.plan.path(), plan.parse)
@@ -126,6 +139,11 @@ fn main() -> u8 {
   // The report on those findings is all that's printed.
   claim after checker.check returned findings { report.render(findings, _) called }
   claim every report.render(_, _) returned text { result == 3 or io.printed() == text.bytes }
+
+  // It's narrowed to the area that was chosen, if any.
+  claim before report.render(_, shown) {
+    any check_files returned checked { identical(checked.1, shown) }
+  }
 
   // There's never a verdict on a plan that no code was tried on.
   claim before report.render(findings, _) { not findings.routes.is_empty() }

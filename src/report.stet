@@ -45,8 +45,14 @@ fn route_table(routes: [read Route]) -> Text {
   text
 }
 
+pub spec fn is_shown(route: Route, only: Area?) -> Bool {
+  if only is some(area) { area.covers(route.code) } else { true }
+}
+
 // The routes are borrowed, since an area may have millions of them.
 fn shown_routes(routes: [Route], only: Area?) -> List<read Route> {
+  claim result == routes.filter(route => is_shown(route, only))
+
   var shown = List<read Route>()
   for route in routes {
     if only is some(area) and not area.has(route.code) { continue }
@@ -154,6 +160,12 @@ pub fn render(findings: Findings, only: Area? = none) -> Text {
     result.ends_with("\nNo problems found.\n")
   } else {
     result.ends_with("\nThe plan has problems.\n")
+  }
+
+  // The table is given the area's routes and no others, each as it is and in its order.
+  claim route_table called
+  claim before route_table(rows) {
+    rows == findings.routes.filter(route => is_shown(route, only))
   }
 
   unknown_overflows = findings.unknown_overflows.map(found => {
