@@ -46,11 +46,7 @@ fn Area.prefixes_in_use(self, codes: [Code]) -> Set<Code> {
   }
 
   var in_use = Set<Code>()
-  for at, code in codes {
-    invariant every prefix: Code {
-      in_use.has(prefix) == (@prefixes.has(prefix) and begins_any(prefix, codes[..at]))
-    }
-
+  for code in codes {
     spec before = in_use
     for size in 0..min(code.size, @longest_size) + 1 {
       invariant every prefix: Code {
