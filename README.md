@@ -3,7 +3,7 @@
 Checks a parcel depot's sort plan before a shift. It shows where each served postcode would land,
 and what's wrong with the plan. Given the shift's forecast, it also shows which chutes will fill.
 
-    chutecheck PLAN CODES [--full CHUTE,...] [--parcels FILE]
+    chutecheck PLAN CODES [--full CHUTE,...] [--parcels FILE] [--only PREFIX]...
 
 Build it with `stet release -o out/chutecheck`, and try it on a plan that has a few mistakes:
 
@@ -55,6 +55,22 @@ takes parcels up to its capacity, or none if it's in `--full`, and the rest ride
 overflow chain. In a loop they take any room that it has, and the rest are left there. Parcels with
 nowhere to go are a problem, but a chute that merely fills isn't. The forecast changes neither the
 postcode table nor the other sections.
+
+To look at one area, add `--only PREFIX`, as often as you like. The postcode table then has just the
+served codes that begin with one of the prefixes:
+
+    $ out/chutecheck examples/plan.txt examples/codes.txt --only e1
+    Postcode  Prefix  Chute
+    E1 6AN    "E1 "   East
+    E11 1AA   E11     Spare
+    Showing 2 of 5 codes.
+
+    ...
+
+**The chute table, the lists of problems and the verdict are still those of the whole depot.** A
+prefix is read like the text between a rule's quotes, so at a shell `--only "E1 "` leaves out
+`E11 1AA`. It's refused if it's blank, has a character that no postcode can have, or begins no served
+code.
 
 | Exit code | Meaning |
 |-|-|
@@ -149,9 +165,13 @@ These are proved of the rest of the command:
   are refused just if one of them isn't a chute.
 - There's no report unless at least one postcode was checked. With `--parcels`, there's none unless
   a forecast with a postcode was checked too.
+- Once the prefixes of `--only` have been read, the routes that go into the postcode table are exactly
+  those of the served codes that begin with one of them, unchanged and in order. Without `--only`,
+  it's all of them. The prefixes are refused just if one can't be read or begins no served code.
 - Once a plan has been checked, the report is printed and ends with the verdict, and the exit code
-  is 0 if the plan is fine and 1 if it isn't. If writing the report fails, it's 3. (A closed pipe,
-  as after `| head`, ends the command with 141 instead, which is only tested.)
+  is 0 if the whole plan is fine and 1 if it isn't, with or without `--only`. If writing the report
+  fails, it's 3. (A closed pipe, as after `| head`, ends the command with 141 instead, which is only
+  tested.)
 
 These are only tested:
 - Reading the command line and the files, splitting them into lines, ignoring byte order marks, what
@@ -159,13 +179,15 @@ These are only tested:
 - That each place where parcels are left is listed once, with a number that doesn't depend on the
   order of the lines.
 - The wording of the report above its last line: that each finding is printed, under the right
-  heading and in what order.
+  heading and in what order. That includes the line `Showing 2 of 5 codes.`, and that `--only` leaves
+  each row's words, the chute table and the lists of problems as they were.
 
-The tests compare the whole report with a separate model's, on generated plans and forecasts, on pairs
-of rules with overlapping prefixes, and on every way to link and fill three chutes. The model sorts
-parcels one at a time. The tests also read generated files with every kind of space and line break,
-with and without byte order marks.
+The tests compare the whole report with a separate model's, on generated plans, forecasts and areas, on
+pairs of rules with overlapping prefixes, and on every way to link and fill three chutes. The model
+sorts parcels one at a time. The tests also read generated files with every kind of space and line
+break, with and without byte order marks.
 
 test/large.sh runs 1.8 million codes against 149,000 rules, which takes about 3 seconds and 500 MB.
 Each full chute that a code passes adds to that: if every code passes 20, it takes nearly 4 GB.
 A forecast for every code adds about a second and 100 MB, even along a chain of 100,000 chutes.
+`--only` adds under a second and 30 MB, even with 80,000 prefixes.
