@@ -110,6 +110,7 @@ fn check_files(options: Options) -> (checker.Findings, Area?) {
     if result.1 is some(only) {
       any area.select(typed, codes) returned selected {
         typed == options.only.map(argument => argument.text())
+          and not typed.is_empty()
           and identical(selected, only)
           and checker.check(_, codes, _, _) called
       }
