@@ -128,8 +128,10 @@ so write codes as they're printed on the label. Quotes let a prefix end in a spa
 the plan can still be called fine.
 
 ## What's proved, and what's tested
-These are proved of the findings, for any plan, served codes, full chutes and forecast, once they've
-been read:
+The proofs cover what the command works out. Reading your files and wording the report are mostly
+only tested, as the last list says.
+
+These are proved for any plan, served codes, full chutes and forecast, once they've been read:
 - A code goes by the longest valid prefix that it begins with, whatever order the rules are in.
 - A rule that names an unknown chute is listed as invalid, and never routes a parcel.
 - The rules listed as conflicting are exactly the valid ones whose equal prefixes disagree, and a
@@ -140,8 +142,9 @@ been read:
 - Every overflow loop is listed once, with each of its chutes once, and nothing else is called a
   loop. Wherever parcels could ride forever, a loop is listed.
 - The overflows listed as unknown are exactly those that name no chute, each once and with its line.
-- A parcel lands in the first chute with room along its overflow chain, if there is one. The codes
-  listed as only reaching full chutes are exactly those whose chain has none.
+- In the postcode table, a code lands in the first chute along its overflow chain that isn't in
+  `--full`. The codes listed as only reaching full chutes are exactly those whose chain has no such
+  chute. Neither looks at capacities, so a code's row may name a chute that the forecast fills.
 - Each chute's Sent is the number of parcels whose codes the rules send there.
 - The Holds and the parcels with nowhere to go add up to the forecast. Each parcel that reaches a
   chute is held, passed to its overflow or listed as left there.
@@ -154,33 +157,35 @@ been read:
 - A plan is judged fine exactly when every served code lands, every rule is valid and wins some
   served code, no prefixes conflict, every overflow names a chute, there's no loop, and no forecast
   parcel has nowhere to go.
-- Working out the findings and wording the report always end, and can't crash unless memory runs out.
+- Checking the plan and wording the report always end, and can't crash unless memory runs out.
 
 These are proved of the rest of the command:
-- Once a file has been split into lines, without its comments and blanks, no line is dropped. CODES
-  is malformed just if a line has a tab or a second gap inside it, or isn't a postcode. Otherwise it
-  gives each of its codes once and no others. A PLAN that's accepted has as many chutes and rules as
-  it has lines, and a forecast gives one code and count for each line.
+- Once a file has been split into lines, without its comments and blanks, no line is dropped. PLAN
+  gives as many chutes and rules as it has lines, and a forecast gives a code and a count for each
+  line. CODES gives each of its codes once, and no others.
+- CODES is malformed exactly when a line has a tab or a second gap inside it, or isn't a postcode.
 - The full chutes are exactly those that `--full` names, ignoring spaces around a name. The names
-  are refused just if one of them isn't a chute.
+  are refused exactly when one of them isn't a chute.
 - There's no report unless at least one postcode was checked. With `--parcels`, there's none unless
   a forecast with a postcode was checked too.
-- Once the prefixes of `--only` have been read, the routes that go into the postcode table are exactly
-  those of the served codes that begin with one of them, unchanged and in order. Without `--only`,
-  it's all of them. The prefixes are refused just if one can't be read or begins no served code.
+- The codes picked for the postcode table are exactly the served ones that begin with a prefix from
+  `--only`, or all of them without it. They keep their order, and where they land.
+- The prefixes of `--only` are refused exactly when one isn't well formed or begins no served code.
 - Once a plan has been checked, the report is printed and ends with the verdict, and the exit code
   is 0 if the whole plan is fine and 1 if it isn't, with or without `--only`. If writing the report
   fails, it's 3. (A closed pipe, as after `| head`, ends the command with 141 instead, which is only
   tested.)
 
 These are only tested:
-- Reading the command line and the files, splitting them into lines, ignoring byte order marks, what
-  each line means, the rest of the handling of case and spaces, and the messages for bad input.
+- Reading the command line and the files, splitting them into lines, ignoring byte order marks, and
+  what each line means.
+- What counts as a well-formed postcode or prefix, and how its case and spaces are treated.
+- That good input always gets a report, and what the messages for bad input say.
 - That each place where parcels are left is listed once, with a number that doesn't depend on the
   order of the lines.
-- The wording of the report above its last line: that each finding is printed, under the right
-  heading and in what order. That includes the line `Showing 2 of 5 codes.`, and that `--only` leaves
-  each row's words, the chute table and the lists of problems as they were.
+- The text of the report above its last line: that each row, number and problem is printed, under the
+  right heading and in the right order. That includes the line `Showing 2 of 5 codes.`, and that
+  `--only` leaves each row's words, the chute table and the lists of problems as they were.
 
 The tests compare the whole report with a separate model's, on generated plans, forecasts and areas, on
 pairs of rules with overlapping prefixes, and on every way to link and fill three chutes. The model
