@@ -56,3 +56,46 @@ These follow README.md and NOTES.md, but could hurt a user. Each was tried.
   closed or full output.
 - 1.8 million codes that were all malformed, all in conflict or all on one line, 200,000 loops, and
   40,000 refused prefixes. None took over 10 seconds.
+
+## 2027-01-06, a second review, at 2283f7c
+No new bug was found. The bug above, with a second `--parcels`, is still there.
+
+### For the owner to decide
+These follow README.md and NOTES.md, but could hurt a user. Each was tried, and each plan got
+`No problems found.` and exit code 0. The numbers go on from the first review's.
+
+7. **Should a chute that no rule or overflow names be mentioned?** A spare chute is harmless, but a
+   slip in a `chute` line also makes one, and what the line meant is lost.
+   - With `chute East overflow West` and `chute West`, the line `chute West->East` declares a chute of
+     that name, so the loop that was meant isn't shown.
+   - With `chute North` and `chute north`, `--full north` is accepted, and codes still land in North.
+     So they do if the two names differ only by a zero-width space, which adds to question 4.
+8. **Should a heading in CODES pass as a postcode?** It does if a rule matches it, and it can then hide
+   a rule that never wins. With `N1 9GU` as the only code, `rule PO -> North` is listed as never
+   winning. Put a spreadsheet's `Postcode` heading above that code, and it isn't. The only sign is a
+   row for `POSTCODE`.
+9. **Should a vertical tab end a comment?** NOTES.md says that it ends a line, though most editors
+   don't count it as one. `# switched off:`, a vertical tab and `rule N -> A` look like one comment
+   there, but the rule routes codes.
+
+Question 1 matters more than its examples suggest, since it needs no typing mistake. A spreadsheet
+drops leading zeros, and turns `01067,500` into `1067,500`. With rules for `01` and `10`, all 500
+parcels are counted on the chute for `10`, and the plan is called fine, though the chute for `01` only
+holds 100. Likewise, a forecast by district, `E1,500`, misses the rule for `"E1 "` and goes by `E`.
+
+### What else was tried, with no bug found
+- The command line: empty, missing, joined and mistyped options, extra files, `--full A, B` without
+  quotes, a chute that begins with a hyphen, and `-h`, `--help`, `--` or `--full` as a prefix.
+- Files and streams: named and non-blocking pipes, input that comes a byte at a time, a terminal,
+  closed input, standard input as both files, odd file names, and CODES replaced during 200 runs.
+  Also a reader that waits a minute, a limit on the report's size, and signals while reading and
+  writing. No run that was cut short exited with 0 or 1.
+- Every Unicode character but the line breaks, inside a code, a prefix, a count and a chute's name.
+- Slips such as `-->`, `N1-N5`, curly quotes and a comment after a capacity, as well as quoted
+  CSV, numbers past 32 and 64 bits, and a forecast of 200 trillion parcels.
+- 5,000 randomly damaged copies of the example files. None crashed, and the programs from `stet build`
+  and `stet release` gave the same answers.
+- Large plans: 1.8 million rules that were all different, all invalid or all on one prefix, and 300,000
+  chutes feeding a chain of 300,000. None took 9 seconds. For question 6, a depot of 23,000 codes that
+  each circle 1,000 full chutes took 5 seconds and 1.8 GB.
+- README.md's examples, and its figures for test/large.sh's plan, with a forecast and with `--only`.
