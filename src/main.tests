@@ -9,6 +9,7 @@ const bad_chute = "expected chute NAME, then capacity NUMBER, overflow NAME, bot
 const bad_code = "a postcode can only have the letters A to Z, digits, hyphens and spaces"
 const several_codes = "put one postcode on each line, with one space in it at most"
 const no_codes = "the list has no postcodes"
+const second_forecast = "--parcels was given twice (see --help)"
 
 const joined_files =
   "this comment has a byte order mark, so files may have been joined without a line break"
@@ -305,5 +306,25 @@ test "a misspelled part of a chute's line gets a message that shows both parts" 
       write_file("bad", "chute North {part}\nrule LS -> North\n")
       expect run_command("bad codes") == refused(["bad:1: {bad_chute}"])
     }
+  })
+}
+
+test "a second forecast is refused, and doesn't replace the first" with scenarios {
+  with_tool(() => {
+    write_file("north", "chute North capacity 400\nrule N -> North\n")
+    write_file("a", "N1 9GU,500\n")
+    write_file("b", "N1 9GU,10\n")
+    expect run_command("north codes --parcels a --parcels b") == refused([second_forecast])
+  })
+}
+
+// None of these files exists, so reading one would give another message.
+test "a repeated --parcels is refused before any file is read, however it's written"
+    with scenarios {
+  var words: List<Text> = ["no-plan", "-f A", "no-codes", "--only N"]
+  words.insert(each(0..=4), each("--parcels a", "--parcels=a"))
+  words.insert(each(0, 3, 5), each("--parcels a", "--parcels=b"))
+  with_tool(() => {
+    expect run_command(words.join(" ")) == refused([second_forecast])
   })
 }
