@@ -33,6 +33,7 @@
 16. A row says the same with `--only` as without it, apart from its padding.
 17. Prefixes that `--only` accepts never change the chute table, a list of problems, the verdict or
     the exit code.
+18. A plan is never called fine while a forecast that the command line names went unread.
 
 ## Other rules that a user would notice
 - The space inside a code counts, so `E11AA` isn't `E1 1AA`, and a bare `E1` doesn't match `"E1 "`.
@@ -52,6 +53,7 @@
   chute where it's first entered.
 - Declaring a chute twice is a malformed line, even if the two agree.
 - All the malformed lines of a file are reported together. CODES isn't read until PLAN is well formed.
+- A repeated `--parcels` is refused before any file is read, even if it names the same file.
 - Mistakes in PLAN come first, then those in `--full`, then those in CODES, then those in the
   forecast, then those in `--only`. Only the first of these that has any is reported. A list or a
   forecast that only has malformed lines is refused for those, and not for having no postcodes.

@@ -54,7 +54,8 @@ Sent counts the parcels that rules send straight to a chute, and Holds those tha
 takes parcels up to its capacity, or none if it's in `--full`, and the rest ride on along its
 overflow chain. In a loop they take any room that it has, and the rest are left there. Parcels with
 nowhere to go are a problem, but a chute that merely fills isn't. The forecast changes neither the
-postcode table nor the other sections.
+postcode table nor the other sections. A second `--parcels` is refused, so join two forecasts into
+one file.
 
 To look at one area, add `--only PREFIX`, as often as you like. The postcode table then has just the
 served codes that begin with one of the prefixes:

@@ -152,7 +152,8 @@ fn main() -> u8 {
   // Apart from --help and a wrong command line, a run that checks nothing exits with 2.
   claim cli.read failed or checker.check called or (result == 2 and io.with_stdout never called)
 
-  options = cli.read<Options>("chutecheck") catch e { return cli.report(e) }
+  // A second --parcels would otherwise replace the first. The other options are lists, and add up.
+  options = cli.read<Options>("chutecheck", reject_repeats: true) catch e { return cli.report(e) }
   (findings, only) = check_files(options) catch e {
     for message in e.messages { io.print_error("chutecheck: {message}") }
     return 2
