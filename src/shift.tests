@@ -244,3 +244,75 @@ test "totals can pass a billion, and columns count characters" with scenarios {
 
   expect_shift(plan, codes, forecast, CommandResult { exit_code: 1, stdout })
 }
+
+test "a code that a spreadsheet has mangled is listed, and spoils the plan" with scenarios {
+  plan = """
+    #early shift
+    chute Dresden capacity 100
+    chute Berlin capacity 1000
+    rule 01 -> Dresden
+    rule 10 -> Berlin
+    """
+
+  codes = "#\n#\tserved\n01067\n10115\n"
+  forecast = "# N/A,7\n1067,500\n10115,20\n10117,0\n"
+  stdout = """
+    Postcode  Prefix  Chute
+    01067     01      Dresden
+    10115     10      Berlin
+
+    Chute    Sent  Holds  Capacity
+    Dresden  0     0      100
+    Berlin   520   520    1000
+
+    Forecast codes that aren't served (1):
+      500 for 1067
+
+    The plan has problems.
+
+    """
+
+  expect_shift(plan, codes, forecast, CommandResult { exit_code: 1, stdout })
+}
+
+test "each unserved code comes once, with its total, where it first appears" with scenarios {
+  plan = """
+    chute North capacity 10
+    chute East
+    rule N -> North
+    rule E -> East
+    rule W -> north
+    """
+
+  codes = "N1 9GU\nE1 6AN\n"
+  forecast = "N3 1AA,0\ne1  6an,4\nM1 1AE,2\nZ1 1ZZ,0\nE16AN,9\nn3 1aa,3\nN1 9GU,6\nN3 1AA,2\n"
+  stdout = """
+    Postcode  Prefix  Chute
+    N1 9GU    N       North
+    Showing 1 of 2 codes.
+
+    Chute  Sent  Holds  Capacity
+    North  11    10     10 (fills)
+    East   13    13     no limit
+
+    Invalid rules, which name an unknown chute (1):
+      line 5: W -> north
+
+    Rules that never win (1):
+      line 5: W -> north (its chute is unknown)
+
+    Forecast codes that aren't served (3):
+      5 for N3 1AA
+      2 for M1 1AE
+      9 for E16AN
+
+    Parcels with nowhere to go (3):
+      2 for M1 1AE: no rule
+      1 at North: no overflow
+
+    The plan has problems.
+
+    """
+
+  expect_shift(plan, codes, forecast, CommandResult { exit_code: 1, stdout }, "--only N1")
+}
