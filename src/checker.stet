@@ -185,6 +185,11 @@ pub spec fn is_sound(plan: Plan, served: [Code], full: Set<Text>) -> Bool {
   codes_land and rules_work and overflows_exist and not has_loop
 }
 
+// Whether every parcel is for a served code.
+pub spec fn serves_all(served: [Code], batches: [Batch]) -> Bool {
+  every batch in batches { batch.count == 0 or served.has(batch.code) }
+}
+
 pub fn check(
   plan: Plan,
   served: [Code],
@@ -257,6 +262,9 @@ pub fn check(
   claim if result.is_fine() and batches is some(all) and result.tally is some(tally) {
     tally.loads.values().sum(load => load.holds) == all.sum(batch => batch.count)
   }
+
+  // Nor while there are parcels for a code that isn't served, which may belong on any chute.
+  claim if result.is_fine() and batches is some(all) { serves_all(served, all) }
 
   // No chute is counted on for room that it hasn't got.
   claim if result.tally is some(tally) {

@@ -162,6 +162,15 @@ fn Depot.problems(self) -> Text {
     + listing("Codes with no rule", uncovered.map(code => "{code.meant}"))
     + listing("Codes that only reach full chutes", stranded.map(code => "{code.meant}"))
     + listing("Rules that never win", unused)
+    + listing("Forecast codes that aren't served", @unserved())
+}
+
+fn Depot.unserved(self) -> List<Text> {
+  batches = @batches else return []
+  Set.of(batches.map(batch => batch.code)).keys().filter_map(code => {
+    total = batches.filter(batch => batch.code == code).sum(batch => batch.count)
+    if total > 0 and not @served.has(code) { "{total} for {code.meant}" } else { none }
+  })
 }
 
 fn listing(heading: Str, entries: [Text]) -> Text {
@@ -364,5 +373,17 @@ test "every way to link and limit three chutes agrees with the model on a foreca
       ModelBatch { code: :second, count: 3 },
       ModelBatch { code: :neighbour, count: 4 },
     ],
+  })
+}
+
+test "every forecast of three lines agrees with the model, on a plan that's otherwise sound" {
+  codes: [Served; 3] = [:first, :second, :other]
+  counts: [Few; 2] = [0, 3]
+  expect_report(Depot {
+    rules: [ModelRule { prefix: :anything, chute: :a }],
+    overflows: [none; 3],
+    is_full: [false; 3],
+    served: [:first],
+    batches: List.filled_by(3, _ => ModelBatch { code: each(codes), count: each(counts) }),
   })
 }
