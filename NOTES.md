@@ -17,7 +17,8 @@
    else is called a loop.
 6. A parcel lands in the first chute with room along its overflow chain, and never in a full one.
 7. A plan is called fine, with exit code 0, exactly when it has none of these problems and every
-   forecast parcel lands. So it's never called fine while a served code has nowhere to land.
+   forecast parcel is for a served code and lands. So it's never called fine while a served code has
+   nowhere to land.
 8. A report is only printed if CODES has at least one postcode, and no line with a tab or a second
    gap inside its code. The same goes for the forecast, if there is one.
 9. Byte order marks at the start of a line never change the report or the exit code.
@@ -27,13 +28,15 @@
     chute that ends with room.
 13. The numbers of parcels don't depend on the order of the lines in any file.
 14. Capacities and the forecast never change the postcode table, or any list of problems but
-    "Parcels with nowhere to go".
+    "Forecast codes that aren't served" and "Parcels with nowhere to go".
 15. With `--only`, the postcode table has a row for each served code that begins with one of the
     prefixes, once and in the order of CODES, and for no other.
 16. A row says the same with `--only` as without it, apart from its padding.
 17. Prefixes that `--only` accepts never change the chute table, a list of problems, the verdict or
     the exit code.
 18. A plan is never called fine while a forecast that the command line names went unread.
+19. "Forecast codes that aren't served" has exactly the codes that aren't in CODES and whose counts
+    add up to more than 0, each once and with all of its parcels.
 
 ## Other rules that a user would notice
 - The space inside a code counts, so `E11AA` isn't `E1 1AA`, and a bare `E1` doesn't match `"E1 "`.
@@ -60,6 +63,8 @@
 - A line of CODES that has both a forbidden gap and a forbidden character is reported for the gap.
 - A forecast's line is split at its first comma, so `N1 9GU,1,200` has a bad count. Spaces of any
   kind may surround that comma. If both the code and the count are bad, the code is reported.
+- Forecast codes that aren't served are listed in the order of their first lines, even if such a
+  line's count is 0.
 - A capacity or a count may have leading zeros. The limit of 1000000000 is on each line's count, and
   there's none on what they add up to.
 - In both tables, a cell of more than 20 characters sticks out of its column.

@@ -53,9 +53,17 @@ and a last section:
 Sent counts the parcels that rules send straight to a chute, and Holds those that end there. A chute
 takes parcels up to its capacity, or none if it's in `--full`, and the rest ride on along its
 overflow chain. In a loop they take any room that it has, and the rest are left there. Parcels with
-nowhere to go are a problem, but a chute that merely fills isn't. The forecast changes neither the
-postcode table nor the other sections. A second `--parcels` is refused, so join two forecasts into
-one file.
+nowhere to go are a problem, but a chute that merely fills isn't. A second `--parcels` is refused, so
+join two forecasts into one file.
+
+Parcels for a code that isn't served are a problem too, since the code may have been mangled, as when
+a spreadsheet turns `01067` into `1067`. They're still routed and counted, and each such code is
+listed with its total, whether or not a rule matches it:
+
+    Forecast codes that aren't served (1):
+      500 for 1067
+
+The forecast changes neither the postcode table nor the other sections.
 
 To look at one area, add `--only PREFIX`, as often as you like. The postcode table then has just the
 served codes that begin with one of the prefixes:
@@ -111,8 +119,7 @@ without one has no limit. Without `--parcels`, capacities are only checked for t
 
 **The forecast** has lines such as `N1 9GU,120`. The code follows the rules of CODES, and spaces and
 tabs around the comma are ignored. The count is written like a capacity, but may be 0. A repeated
-code's counts add up, and a code that isn't served is routed too. A forecast with no postcodes is
-refused.
+code's counts add up. A forecast with no postcodes is refused.
 
 Postcodes and prefixes are made of the letters A to Z, digits, hyphens and spaces. Case is ignored,
 spaces at either end are dropped, and several spaces count as one. **A space inside a code counts,**
@@ -125,8 +132,8 @@ so write codes as they're printed on the label. Quotes let a prefix end in a spa
 | `"E1 "` or `E1 1` | matches | | |
 | `""` | matches | matches | matches |
 
-**Nothing warns about a missing space.** `E11AA`, meant as `E1 1AA`, goes by the rule for `E11`, and
-the plan can still be called fine.
+**Nothing warns about a missing space in CODES.** `E11AA`, meant as `E1 1AA`, goes by the rule for
+`E11`, and the plan can still be called fine.
 
 ## What's proved, and what's tested
 The proofs cover what the command works out. Reading your files and wording the report are mostly
@@ -153,11 +160,13 @@ These are proved for any plan, served codes, full chutes and forecast, once they
   a chute that ends with room.
 - Each entry for parcels with nowhere to go is above 0, and its reason is true. If it's for a code,
   it has all of that code's parcels. If it's for a chute or a loop, there's no room left there.
+- The forecast codes listed as not served are exactly those that have parcels and aren't served,
+  each once and with all of its parcels.
 - Sent and Holds don't depend on the order of the lines in any file. So nor does the total with
   nowhere to go.
 - A plan is judged fine exactly when every served code lands, every rule is valid and wins some
   served code, no prefixes conflict, every overflow names a chute, there's no loop, and no forecast
-  parcel has nowhere to go.
+  parcel is for a code that isn't served or has nowhere to go.
 - Checking the plan and wording the report always end, and can't crash unless memory runs out.
 
 These are proved of the rest of the command:
@@ -195,5 +204,6 @@ break, with and without byte order marks.
 
 test/large.sh runs 1.8 million codes against 149,000 rules, which takes about 3 seconds and 500 MB.
 Each full chute that a code passes adds to that: if every code passes 20, it takes nearly 4 GB.
-A forecast for every code adds about a second and 100 MB, even along a chain of 100,000 chutes.
+A forecast for every code adds under 2 seconds and 200 MB, even along a chain of 100,000 chutes, or
+350 MB if none of its codes is served.
 `--only` adds under a second and 30 MB, even with 80,000 prefixes.

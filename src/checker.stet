@@ -1,7 +1,7 @@
 // Works out where each served code would land, and what's wrong with the plan.
 import ./forecast { Batch }
 import ./overflow { Journey, Loop }
-import ./parcels { Tally }
+import ./parcels { Tally, Total, serves_all }
 import ./plan { Plan, Rule }
 import ./postcode { Code }
 import ./routing { Router, disagrees, is_covered, is_longest, sends }
@@ -108,7 +108,8 @@ pub data Findings {
   unknown_overflows: List<UnknownOverflow>,
   loops: List<Loop>,
   stranded: List<Code>,  // These have a chute, but it's full and so is all that it overflows to.
-  tally: Tally?,         // This is none if there's no forecast.
+  tally: Tally?,  // This is none if there's no forecast.
+  unserved: Map<Code, Total>,  // The forecast's parcels for each code that isn't served.
 }
 
 pub fn Findings.has_unplaced_parcels(self) -> Bool {
@@ -123,6 +124,7 @@ pub fn Findings.is_fine(self) -> Bool {
     and @unknown_overflows.is_empty()
     and @loops.is_empty()
     and @stranded.is_empty()
+    and @unserved.is_empty()
     and not @has_unplaced_parcels()
 }
 
@@ -185,11 +187,6 @@ pub spec fn is_sound(plan: Plan, served: [Code], full: Set<Text>) -> Bool {
   codes_land and rules_work and overflows_exist and not has_loop
 }
 
-// Whether every parcel is for a served code.
-pub spec fn serves_all(served: [Code], batches: [Batch]) -> Bool {
-  every batch in batches { batch.count == 0 or served.has(batch.code) }
-}
-
 pub fn check(
   plan: Plan,
   served: [Code],
@@ -244,7 +241,17 @@ pub fn check(
     }
   }
 
-  claim result.is_fine() == (is_sound(plan, served, full) and not result.has_unplaced_parcels())
+  claim result.is_fine()
+    == (is_sound(plan, served, full)
+      and not result.has_unplaced_parcels()
+      and if batches is some(all) { serves_all(served, all) })
+
+  claim if batches is some(all) {
+    parcels.are_unserved(served, all, result.unserved)
+  } else {
+    result.unserved.is_empty()
+  }
+
   claim (result.tally is none) == (batches is none)
   claim if batches is some(all) and result.tally is some(tally) { tally.is_right(plan, full, all) }
 
@@ -288,6 +295,7 @@ pub fn check(
     unknown_overflows: unknown_overflows(plan),
     stranded: stranded_codes(routes),
     tally: batches.map(all => parcels.tally(router, full, loops, all)),
+    unserved: batches.map(all => parcels.unserved(served, all)) else Map(),
     loops,
     routes,
   }

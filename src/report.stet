@@ -172,6 +172,8 @@ pub fn render(findings: Findings, only: Area? = none) -> Text {
     "line {found.line}: {found.chute} overflows to {found.overflow}"
   })
 
+  unserved = findings.unserved.map((code, total) => "{total} for {code}")
+
   postcode_table(findings.routes, only)
     + (findings.tally.map(chute_table) else "")
     + section("Overflow loops", findings.loops.map(show_loop))
@@ -181,6 +183,7 @@ pub fn render(findings: Findings, only: Area? = none) -> Text {
     + section("Codes with no rule", findings.uncovered.map(code => code))
     + section("Codes that only reach full chutes", findings.stranded.map(code => code))
     + section("Rules that never win", unused_rules(findings))
+    + section("Forecast codes that aren't served", unserved)
     + (findings.tally.map(unplaced_section) else "")
     + if findings.is_fine() { "\nNo problems found.\n" } else { "\nThe plan has problems.\n" }
 }

@@ -184,7 +184,7 @@ test "parcels left in a loop are listed once" with scenarios {
   expect_shift(plan, codes, forecast, CommandResult { exit_code: 1, stdout }, "--full B")
 }
 
-test "a forecast code that isn't served is routed, and joins none of the old lists" with scenarios {
+test "a forecast code that isn't served is listed, and still routed" with scenarios {
   plan = """
     chute North capacity 10
     chute Late
@@ -204,6 +204,11 @@ test "a forecast code that isn't served is routed, and joins none of the old lis
 
     Rules that never win (1):
       line 4: N2 -> Late (matches no served code)
+
+    Forecast codes that aren't served (3):
+      4 for N2 0AA
+      2 for M1 1AE
+      5 for N3 1AA
 
     Parcels with nowhere to go (3):
       2 for M1 1AE: no rule

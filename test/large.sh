@@ -44,6 +44,13 @@ check chain codes --parcels forecast
 expect_line 'C99999 +0 +0 +17'
 expect_line "  99000 at C0: C-1 isn't a chute"
 
+# None of the forecast's codes is served, as each has lost its last letter.
+sed 's/a,/,/' forecast > mangled
+check loop codes --parcels mangled
+expect_line "Forecast codes that aren't served \(1800000\):"
+expect_line '  1 for D99999 17A'
+expect_line 'Parcels with nowhere to go \(100000\):'
+
 # --only shows one district, and then 20,000 of them, and then every code.
 check plan codes --only 'd7 ' --full C7,C8
 expect_line 'D7 17AA   "D7 "   C7 \(full\) -> C8 \(full\) -> C9'
