@@ -14,6 +14,8 @@ const second_forecast = "--parcels was given twice (see --help)"
 const joined_files =
   "this comment has a byte order mark, so files may have been joined without a line break"
 
+const error_cell = "this may be a spreadsheet's error, and a comment needs a space after #"
+
 fn with_tool(scene: fn()) {
   scenarios.run(main, autostart: false, files: [("plan", plan_file), ("codes", "n1 9gu\n")], scene)
 }
@@ -326,5 +328,21 @@ test "a repeated --parcels is refused before any file is read, however it's writ
   words.insert(each(0, 3, 5), each("--parcels a", "--parcels=b"))
   with_tool(() => {
     expect run_command(words.join(" ")) == refused([second_forecast])
+  })
+}
+
+test "a spreadsheet's error in the forecast doesn't pass as a comment" with scenarios {
+  with_tool(() => {
+    write_file("north", "chute North capacity 400\nrule N -> North\n")
+    write_file("export", "N1 9GU,10\n#N/A,500\n")
+    expect run_command("north codes --parcels export") == refused(["export:2: {error_cell}"])
+  })
+}
+
+test "a spreadsheet's error in CODES doesn't pass as a comment" with scenarios {
+  with_tool(() => {
+    write_file("north", "chute North capacity 400\nrule N -> North\n")
+    write_file("export", "# served\nN1 9GU\n  #REF!\n")
+    expect run_command("north export") == refused(["export:3: {error_cell}"])
   })
 }
