@@ -2,6 +2,7 @@
 // they begin once a file has been split into lines.
 import unicode
 import server/scenarios { run_command, write_file }
+import ./forecast
 import ./main
 import ./plan
 import ./served
@@ -74,6 +75,45 @@ test "every line break ends every kind of line, and no gap does" {
     Written { kind: each(Kind.all), gap, end },
     Written { kind: :entry, gap, end },
   ])
+}
+
+// Puts "#{rest}" on the second line of each kind of file. PLAN skips it. CODES and the forecast
+// only do if a person plainly meant a comment, and otherwise say that an entry may have been lost.
+fn expect_comment_or_mistake(before: Str, rest: Str) {
+  line = "{before}#{rest}"
+  is_marked = rest.contains("\u{feff}")
+  if not is_marked {
+    expect plan.parse("chute A\n{line}\nchute B").chutes.keys() == ["A", "B"]
+  }
+
+  codes = "N1\n{line}\nN2"
+  batches = "N1,5\n{line}\nN2,5"
+  if not is_marked and (rest.is_empty() or gaps.has(rest.char_list()[0])) {
+    expect served.parse(codes) == ["N1", "N2"]
+    expect forecast.parse(batches) == forecast.parse("N1,5\nN2,5")
+    return
+  }
+
+  message = if is_marked {
+    "this comment has a byte order mark, so files may have been joined without a line break"
+  } else {
+    "this may be a spreadsheet's error, and a comment needs a space after #"
+  }
+
+  expect served.parse(codes) fails Mistakes { all: [Mistake { line: 2, message }] }
+  expect forecast.parse(batches) fails Mistakes { all: [Mistake { line: 2, message }] }
+}
+
+test "a list only skips a line whose # stands apart" (before: List<u8>, rest: List<Char>) {
+  on_one_line = rest.filter(c => not line_breaks.has(c)).map(c => "{c}").join("")
+  expect_comment_or_mistake(spaces(before), on_one_line)
+}
+
+test "every kind of space sets a # apart, and nothing else does" {
+  others: List<Text> = ["", "#", ",", "?", "N", "1", "\u{200b}", "\u{feff}"]
+  next = each(gaps.map(c => "{c}") + others)
+  rest = each("", "N/A,500", "DIV/0!", "N1 9GU", " a note", "REF!\u{feff}N1")
+  expect_comment_or_mistake(each("", " ", "\u{feff}"), next + rest)
 }
 
 // A run of spaces, as positions in `gaps`.
