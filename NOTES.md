@@ -37,6 +37,8 @@
 18. A plan is never called fine while a forecast that the command line names went unread.
 19. "Forecast codes that aren't served" has exactly the codes that aren't in CODES and whose counts
     add up to more than 0, each once and with all of its parcels.
+20. In CODES and the forecast, a line that begins with `#` is malformed unless the `#` is alone, or
+    followed by a tab or any kind of space.
 
 ## Other rules that a user would notice
 - The space inside a code counts, so `E11AA` isn't `E1 1AA`, and a bare `E1` doesn't match `"E1 "`.
@@ -72,6 +74,8 @@
 - An empty `--only ""` is blank, and is refused, although a rule's `""` matches every code.
 - All the refused prefixes of `--only` are reported together, in the order they were typed.
 - The argument after `--only` is always its prefix, even if it begins with a hyphen, as a code may.
+- A line that begins with `#` and has a byte order mark after it is reported for the mark, even if it
+  also lacks its space. A zero-width space doesn't count as a space.
 - A comment needs a line of its own, since `#` may be part of a chute's name.
 - The words `chute`, `capacity`, `overflow` and `rule` may be in any case, and may be chutes' names.
 - Lines may end in LF, CR LF or CR, or in any other Unicode line break (VT, FF, NEL, LS or PS). Line

@@ -89,12 +89,16 @@ code.
 | 3 | The report couldn't be written. |
 
 ## The files
-All are UTF-8 text. Blank lines are skipped, and so are lines that begin with `#`. Byte order marks
-at the very start of any line are ignored, so files that were saved on Windows can be joined. A mark
-anywhere else in a postcode's line is malformed. Each joined file has to end in a line break: if it
-ends in a comment without one, the next file's first line becomes part of that comment. A comment
+All are UTF-8 text. Blank lines are skipped, and so are comments, which begin with `#`. Byte order
+marks at the very start of any line are ignored, so files that were saved on Windows can be joined. A
+mark anywhere else in a postcode's line is malformed. Each joined file has to end in a line break: if
+it ends in a comment without one, the next file's first line becomes part of that comment. A comment
 with a mark after its `#` is malformed for that reason, but **nothing warns if the next file has no
 mark.**
+
+In CODES and the forecast, a comment's `#` has to be alone, or followed by a tab or any kind of space.
+Any other line that begins with `#` is malformed, since it may be a spreadsheet's error, such as
+`#N/A` or `#REF!`. PLAN's comments need no space.
 
 **CODES** has one postcode on each line. Pass `-` to read it from standard input. A list with no
 postcodes is refused, since that means that an export failed.
@@ -187,8 +191,8 @@ These are proved of the rest of the command:
   tested.)
 
 These are only tested:
-- Reading the command line and the files, splitting them into lines, ignoring byte order marks, and
-  what each line means.
+- Reading the command line and the files, splitting them into lines, telling which are comments,
+  ignoring byte order marks, and what each line means. That includes refusing a second `--parcels`.
 - What counts as a well-formed postcode or prefix, and how its case and spaces are treated.
 - That good input always gets a report, and what the messages for bad input say.
 - That each place where parcels are left is listed once, with a number that doesn't depend on the

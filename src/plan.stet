@@ -79,11 +79,11 @@ fn parse_statement(text: Str) -> Statement {
 pub fn parse(file: Str) -> Plan {
   // No line is dropped, and none replaces another.
   claim if succeeds {
-    result.chutes.size + result.rules.size == source.lines(file).size
+    result.chutes.size + result.rules.size == source.lines(file, :spaced_or_not).size
   }
 
   var plan = Plan { chutes: Map(), rules: [] }, mistakes = List<Mistake>()
-  for line in source.lines(file) {
+  for line in source.lines(file, :spaced_or_not) {
     statement = parse_statement(line.text) catch e {
       mistakes.push(line.mistake(e.message))
       continue

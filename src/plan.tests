@@ -43,7 +43,7 @@ test "a damaged line is read or refused, and never dropped" (position: u8, damag
   chars[Int(position) % chars.size] = damage
   file = chars.map(c => "{c}").join("")
   plan = parse(file) catch _ { return }
-  expect plan.chutes.size + plan.rules.size == source.lines(file).size
+  expect plan.chutes.size + plan.rules.size == source.lines(file, :spaced_or_not).size
 }
 
 test "a chute can't be declared twice, even in the same words" {
