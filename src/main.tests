@@ -346,3 +346,18 @@ test "a spreadsheet's error in CODES doesn't pass as a comment" with scenarios {
     expect run_command("north export") == refused(["export:3: {error_cell}"])
   })
 }
+
+test "an arrow in a chute's line doesn't declare a stray chute" with scenarios {
+  with_tool(() => {
+    write_file("slip", "chute East overflow West\nchute West\nchute West->East\nrule N -> East\n")
+    expect run_command("slip codes") == refused(["slip:3: a chute's name can't have -> in it"])
+  })
+}
+
+test "a name in another case doesn't declare a stray chute" with scenarios {
+  with_tool(() => {
+    write_file("slip", "{north}chute north\n")
+    expect run_command("slip codes --full north")
+      == refused(["slip:3: chute north differs only in case from North, on line 1"])
+  })
+}
