@@ -18,6 +18,13 @@ pub data Plan { chutes: Chutes, rules: List<Rule> }
 
 pub fn Plan.is_valid(self, rule: Rule) -> Bool { @chutes.has(rule.chute) }
 
+// Whether the plan has this name anywhere: declared, as an overflow or as a rule's chute.
+spec fn Plan.mentions(self, name: Text) -> Bool {
+  @chutes.has(name)
+    or (any _, chute in @chutes { chute.overflow == name })
+    or any rule in @rules { rule.chute == name }
+}
+
 table Malformed | message: Str {
   keyword       | "a line has to begin with chute, rule or #"
   chute         | "expected chute NAME, then capacity NUMBER, overflow NAME, both or neither"
@@ -80,6 +87,22 @@ pub fn parse(file: Str) -> Plan {
   // No line is dropped, and none replaces another.
   claim if succeeds {
     result.chutes.size + result.rules.size == source.lines(file, :spaced_or_not).size
+  }
+
+  // No name has swallowed an arrow that was meant to link two chutes.
+  claim if succeeds {
+    every name: Text {
+      if result.mentions(name) { not name.contains("->") }
+    }
+  }
+
+  // A name that's typed in the wrong case can't be taken for another chute.
+  claim if succeeds {
+    every a: Text, b: Text {
+      if result.chutes.has(a) and result.chutes.has(b) and a.lower_ascii() == b.lower_ascii() {
+        a == b
+      }
+    }
   }
 
   var plan = Plan { chutes: Map(), rules: [] }, mistakes = List<Mistake>()

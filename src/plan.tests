@@ -103,3 +103,37 @@ test "a keyword can be a chute's name" {
   expect parse_statement("chute overflow overflow capacity capacity 007")
     == :chute("overflow", "capacity", 7)
 }
+
+// Names with the same `letters` differ only in the case of A to Z.
+table Spelling | written: Str | letters: Int {
+  title        | "North"      | 1
+  lower        | "north"      | 1
+  mixed        | "nORTh"      | 1
+  longer       | "North2"     | 2
+  umlaut       | "Süd"        | 3
+  partly_upper | "SüD"        | 3
+  upper_umlaut | "SÜD"        | 4
+  bracket      | "A["         | 5
+  brace        | "a\{"        | 6
+}
+
+test "just the names that repeat an earlier one's letters are refused" (names: List<Spelling>) {
+  var mistakes = List<Mistake>()
+  for i, name in names {
+    at = names[..i].find_where(earlier => earlier.letters == name.letters) else continue
+    fault: Text = if names[at] == name {
+      "is already declared"
+    } else {
+      "differs only in case from {names[at].written},"
+    }
+
+    mistakes.push(Mistake { line: i + 1, message: "chute {name.written} {fault} on line {at + 1}" })
+  }
+
+  file = names.map(name => "chute {name.written}\n").join("")
+  if mistakes.is_empty() {
+    expect parse(file).chutes.keys() == names.map(name => "{name.written}")
+  } else {
+    expect parse(file) fails Mistakes { all: mistakes }
+  }
+}
