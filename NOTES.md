@@ -39,6 +39,8 @@
     add up to more than 0, each once and with all of its parcels.
 20. In CODES and the forecast, a line that begins with `#` is malformed unless the `#` is alone, or
     followed by a tab or any kind of space.
+21. No two declared chutes differ only in the case of A to Z.
+22. No chute's name has `->`, whether it's declared, an overflow or a rule's chute.
 
 ## Other rules that a user would notice
 - The space inside a code counts, so `E11AA` isn't `E1 1AA`, and a bare `E1` doesn't match `"E1 "`.
@@ -56,7 +58,8 @@
 - A loop is shown without the chutes that only lead into it. A chute that overflows to itself is one.
 - Loops are found by following the chutes in the order they're declared, and each is shown from the
   chute where it's first entered.
-- Declaring a chute twice is a malformed line, even if the two agree.
+- Declaring a chute twice is a malformed line, even if the two agree. If they differ in case, the
+  message gives the first one's name and line. A line that's malformed declares nothing.
 - All the malformed lines of a file are reported together. CODES isn't read until PLAN is well formed.
 - A repeated `--parcels` is refused before any file is read, even if it names the same file.
 - Mistakes in PLAN come first, then those in `--full`, then those in CODES, then those in the

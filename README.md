@@ -117,9 +117,12 @@ second of them isn't checked.
 | `chute North capacity 400 overflow Spare` | The same, and North holds 400 parcels. The two parts come in either order, or alone. |
 | `rule N1 -> North` | Codes that begin with N1 go to North, unless a longer prefix matches. |
 
-A chute's name is one word with no comma, and its case matters. An empty plan is checked, and leaves
-every code with no rule. A capacity is from 1 to 1000000000, in the digits 0 to 9 alone, and a chute
-without one has no limit. Without `--parcels`, capacities are only checked for their form.
+A chute's name is one word with no comma or `->`. Its case matters, so `rule N -> north` is invalid if
+only North is declared, but declaring two names that differ only in the case of A to Z is malformed.
+
+An empty plan is checked, and leaves every code with no rule. A capacity is from 1 to 1000000000, in
+the digits 0 to 9 alone, and a chute without one has no limit. Without `--parcels`, capacities are
+only checked for their form.
 
 **The forecast** has lines such as `N1 9GU,120`. The code follows the rules of CODES, and spaces and
 tabs around the comma are ignored. The count is written like a capacity, but may be 0. A repeated
@@ -177,6 +180,8 @@ These are proved of the rest of the command:
 - Once a file has been split into lines, without its comments and blanks, no line is dropped. PLAN
   gives as many chutes and rules as it has lines, and a forecast gives a code and a count for each
   line. CODES gives each of its codes once, and no others.
+- In a plan that's accepted, no two declared chutes differ only in the case of A to Z, and no chute's
+  name has `->`, whether it's declared, an overflow or a rule's chute.
 - CODES is malformed exactly when a line has a tab or a second gap inside it, or isn't a postcode.
 - The full chutes are exactly those that `--full` names, ignoring spaces around a name. The names
   are refused exactly when one of them isn't a chute.

@@ -32,6 +32,7 @@ table Malformed | message: Str {
   capacity      | "a capacity has to be from 1 to 1000000000, in the digits 0 to 9 alone"
   rule          | "expected rule PREFIX -> CHUTE"
   name          | "a chute's name can't have a comma or a control character"
+  arrow         | "a chute's name can't have -> in it"
   prefix        | "expected a prefix of the letters A to Z, digits, hyphens and spaces"
 }
 
@@ -42,6 +43,7 @@ type Statement =
 // Commas are kept for separating names on the command line.
 fn parse_name(word: Str) -> Text {
   if word.chars.any(c => c == ',' or c.is_unsafe_to_print()) { fail Malformed.name }
+  if word.contains("->") { fail Malformed.arrow }
   word
 }
 
@@ -83,6 +85,15 @@ fn parse_statement(text: Str) -> Statement {
   }
 }
 
+// Says why a name can't be declared after `first`, which is the same apart from any case.
+fn clash(name: Str, first: Str, first_line: Int) -> Text {
+  if name == first {
+    return "chute {name} is already declared on line {first_line}"
+  }
+
+  "chute {name} differs only in case from {first}, on line {first_line}"
+}
+
 pub fn parse(file: Str) -> Plan {
   // No line is dropped, and none replaces another.
   claim if succeeds {
@@ -106,7 +117,14 @@ pub fn parse(file: Str) -> Plan {
   }
 
   var plan = Plan { chutes: Map(), rules: [] }, mistakes = List<Mistake>()
+  var spellings = Map<Text, Text>()  // Each declared name, by its lower case.
   for line in source.lines(file, :spaced_or_not) {
+    invariant every name, _ in plan.chutes { spellings.get(name.lower_ascii()) == name }
+    invariant every _, name in spellings { plan.chutes.has(name) }
+    invariant every name: Text {
+      if plan.mentions(name) { not name.contains("->") }
+    }
+
     statement = parse_statement(line.text) catch e {
       mistakes.push(line.mistake(e.message))
       continue
@@ -114,9 +132,10 @@ pub fn parse(file: Str) -> Plan {
 
     match statement {
       :rule(prefix, chute) => plan.rules.push(Rule { line: line.number, prefix, chute })
-      :chute(name, overflow, capacity) => if plan.chutes.get(name) is some(first) {
-        mistakes.push(line.mistake("chute {name} is already declared on line {first.line}"))
+      :chute(name, overflow, capacity) => if spellings.get(name.lower_ascii()) is some(first) {
+        mistakes.push(line.mistake(clash(name, first, plan.chutes[first].line)))
       } else {
+        spellings[name.lower_ascii()] = name
         plan.chutes[name] = Chute { line: line.number, overflow, capacity }
       }
     }

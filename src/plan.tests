@@ -53,8 +53,22 @@ test "a chute can't be declared twice, even in the same words" {
   }
 }
 
-test "names that differ in case are different chutes" {
-  expect parse("chute A\nchute a").chutes.keys() == ["A", "a"]
+test "a name in another case doesn't name the chute, and isn't malformed" {
+  plan = parse("chute North overflow NORTH\nrule N -> north")
+  expect plan.chutes["North"].overflow == "NORTH" and not plan.is_valid(plan.rules[0])
+}
+
+// Each line that has the name in one of its three places.
+fn lines_naming(name: Str) -> List<Text> {
+  ["chute {name}", "chute A capacity 5 overflow {name}", "rule N -> {name}", "rule N->{name}"]
+}
+
+test "no name can have an arrow, but it can have either half of one" {
+  for line in lines_naming(each("West->East", "->", "->A", "A->", "A-->B")) {
+    expect parse_statement(line) fails :arrow
+  }
+
+  for line in lines_naming(each("Süd-Ost", "A>B", ">-", "A-", "A<-B")) { _ = parse(line) }
 }
 
 test "any kind of space can come before, between or after the words of a line" {
