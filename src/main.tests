@@ -361,3 +361,11 @@ test "a name in another case doesn't declare a stray chute" with scenarios {
       == refused(["slip:3: chute north differs only in case from North, on line 1"])
   })
 }
+
+test "an invisible character in a name is refused, by its number" with scenarios {
+  with_tool(() => {
+    write_file("pasted", "chute A\u{200b}\nrule N -> A\n")
+    expect run_command("pasted codes")
+      == refused(["pasted:1: a chute's name can't have the format character U+200B"])
+  })
+}
