@@ -107,6 +107,13 @@ pub fn parse(file: Str) -> Plan {
     }
   }
 
+  // No name hides a format character, which would set it apart from one that looks the same.
+  claim if succeeds {
+    every name: Text {
+      if result.mentions(name) { name.chars.all(c => unicode.category(c) != :format) }
+    }
+  }
+
   // A name that's typed in the wrong case can't be taken for another chute.
   claim if succeeds {
     every a: Text, b: Text {

@@ -71,6 +71,58 @@ test "no name can have an arrow, but it can have either half of one" {
   for line in lines_naming(each("Süd-Ost", "A>B", ">-", "A-", "A<-B")) { _ = parse(line) }
 }
 
+// The first and last number of each run of characters in Unicode's category Cf.
+const format_runs: List<(Int, Int)> = [
+  (0xad, 0xad),
+  (0x600, 0x605),
+  (0x61c, 0x61c),
+  (0x6dd, 0x6dd),
+  (0x70f, 0x70f),
+  (0x890, 0x891),
+  (0x8e2, 0x8e2),
+  (0x180e, 0x180e),
+  (0x200b, 0x200f),
+  (0x202a, 0x202e),
+  (0x2060, 0x2064),
+  (0x2066, 0x206f),
+  (0xfeff, 0xfeff),
+  (0xfff9, 0xfffb),
+  (0x110bd, 0x110bd),
+  (0x110cd, 0x110cd),
+  (0x13430, 0x1343f),
+  (0x1bca0, 0x1bca3),
+  (0x1d173, 0x1d17a),
+  (0xe0001, 0xe0001),
+  (0xe0020, 0xe007f),
+]
+
+test "every format character is refused by its number, anywhere in any name" {
+  (first, last) = each(format_runs)
+  for number in first..=last {
+    c = Char.of(u32(number)) else panic("no run has a surrogate")
+    message = "a chute's name can't have the format character U+{number.hex(4).upper_ascii()}"
+    for line in ["{c}", "{c}Süd", "Sü{c}d", "Süd{c}"].flat_map(name => lines_naming(name)) {
+      expect parse(line) fails Mistakes { all: [Mistake { line: 1, message }] }
+    }
+  }
+}
+
+test "a name's first format character is reported before its other faults" {
+  expect parse("chute A,\u{1b}->\u{ad}\u{200b}") fails Mistakes {
+    all: [Mistake { line: 1, message: "a chute's name can't have the format character U+00AD" }],
+  }
+}
+
+test "a name can have any other character but a space, a comma or a control" (c: Char) {
+  is_format = format_runs.any(((first, last)) => first <= Int(c) <= last)
+  if is_format or c.is_space() or c == ',' or c.is_unsafe_to_print() { return }
+  expect parse("chute A{c}B").chutes.keys() == ["A{c}B"]
+}
+
+test "a letter that's encoded in two ways makes two names" {
+  expect parse("chute S\u{fc}d\nchute Su\u{308}d").chutes.size == 2
+}
+
 test "any kind of space can come before, between or after the words of a line" {
   gap = each("  ", "\t", "\u{a0}")
   file = " # note\n \n chute A overflow B \n rule \"E1 \" -> A \n rule N1 9 -> B "
