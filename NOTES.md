@@ -40,7 +40,8 @@
 20. In CODES and the forecast, a line that begins with `#` is malformed unless the `#` is alone, or
     followed by a tab or any kind of space.
 21. No two declared chutes differ only in the case of A to Z.
-22. No chute's name has `->`, whether it's declared, an overflow or a rule's chute.
+22. No chute's name has `->` or one of Unicode's format characters (category Cf), whether it's
+    declared, an overflow or a rule's chute.
 
 ## Other rules that a user would notice
 - The space inside a code counts, so `E11AA` isn't `E1 1AA`, and a bare `E1` doesn't match `"E1 "`.
@@ -60,6 +61,8 @@
   chute where it's first entered.
 - Declaring a chute twice is a malformed line, even if the two agree. If they differ in case, the
   message gives the first one's name and line. A line that's malformed declares nothing.
+- A name with several faults is reported for its first format character, or else for a comma or a
+  control character, or else for `->`.
 - All the malformed lines of a file are reported together. CODES isn't read until PLAN is well formed.
 - A repeated `--parcels` is refused before any file is read, even if it names the same file.
 - Mistakes in PLAN come first, then those in `--full`, then those in CODES, then those in the

@@ -119,6 +119,8 @@ second of them isn't checked.
 
 A chute's name is one word with no comma or `->`. Its case matters, so `rule N -> north` is invalid if
 only North is declared, but declaring two names that differ only in the case of A to Z is malformed.
+So is a name with one of Unicode's format characters (category Cf), such as a zero-width space. Most
+of them can't be seen, so the message gives the character's number, as in `U+200B`.
 
 An empty plan is checked, and leaves every code with no rule. A capacity is from 1 to 1000000000, in
 the digits 0 to 9 alone, and a chute without one has no limit. Without `--parcels`, capacities are
@@ -181,7 +183,7 @@ These are proved of the rest of the command:
   gives as many chutes and rules as it has lines, and a forecast gives a code and a count for each
   line. CODES gives each of its codes once, and no others.
 - In a plan that's accepted, no two declared chutes differ only in the case of A to Z, and no chute's
-  name has `->`, whether it's declared, an overflow or a rule's chute.
+  name has `->` or a format character, whether it's declared, an overflow or a rule's chute.
 - CODES is malformed exactly when a line has a tab or a second gap inside it, or isn't a postcode.
 - The full chutes are exactly those that `--full` names, ignoring spaces around a name. The names
   are refused exactly when one of them isn't a chute.

@@ -36,12 +36,29 @@ table Malformed | message: Str {
   prefix        | "expected a prefix of the letters A to Z, digits, hyphens and spaces"
 }
 
+// A name has a character of Unicode's category Cf. Most can't be seen, so it's shown by its number.
+data FormatChar { found: Char }
+
+fn FormatChar.message(self) -> Text {
+  "a chute's name can't have the format character U+{Int(@found).hex(4).upper_ascii()}"
+}
+
 type Statement =
   | chute(name: Text, overflow: Text?, capacity: Capacity?)
   | rule(prefix: Code, chute: Text)
 
+spec fn has_format_char(name: Str) -> Bool {
+  any c in name.char_list() { unicode.category(c) == :format }
+}
+
 // Commas are kept for separating names on the command line.
 fn parse_name(word: Str) -> Text {
+  claim if succeeds { not has_format_char(result) }
+
+  if word.char_list().first_where(c => unicode.category(c) == :format) is some(found) {
+    fail FormatChar { found }
+  }
+
   if word.chars.any(c => c == ',' or c.is_unsafe_to_print()) { fail Malformed.name }
   if word.contains("->") { fail Malformed.arrow }
   word
@@ -110,7 +127,7 @@ pub fn parse(file: Str) -> Plan {
   // No name hides a format character, which would set it apart from one that looks the same.
   claim if succeeds {
     every name: Text {
-      if result.mentions(name) { name.chars.all(c => unicode.category(c) != :format) }
+      if result.mentions(name) { not has_format_char(name) }
     }
   }
 
@@ -132,8 +149,17 @@ pub fn parse(file: Str) -> Plan {
       if plan.mentions(name) { not name.contains("->") }
     }
 
+    invariant every name: Text {
+      if plan.mentions(name) { not has_format_char(name) }
+    }
+
     statement = parse_statement(line.text) catch e {
-      mistakes.push(line.mistake(e.message))
+      message: Text = match e {
+        Malformed(fault) => fault.message
+        FormatChar(fault) => fault.message()
+      }
+
+      mistakes.push(line.mistake(message))
       continue
     }
 
