@@ -1,11 +1,7 @@
 # Notes
 
 ## Open questions about the spec
-1. **Should `--only` also leave other areas' codes out of the lists of problems?** Here it doesn't.
-   The ticket says that the report "leaves the others out", but SPEC.md says that every served code
-   with no rule must be listed, and rules 4 and 7 below ask for exact lists and a verdict on the
-   whole plan. Changing one area's rules can also strand another's codes. So `--only LS6` still lists
-   an `M1 1AE` that has no rule, and exits with 1. The cost is that those lists can be long.
+None.
 
 ## Rules that must always hold
 1. A code goes by the longest valid prefix that it begins with, whatever order the rules are in.
@@ -45,7 +41,7 @@
 
 ## Other rules that a user would notice
 - The space inside a code counts, so `E11AA` isn't `E1 1AA`, and a bare `E1` doesn't match `"E1 "`.
-  Nothing warns if the two files space codes differently.
+  Nothing warns if PLAN and CODES space codes differently.
 - A code whose longest valid prefix is in conflict goes nowhere, and is shown as a conflict. It
   doesn't fall to a shorter prefix.
 - An invalid rule doesn't conflict with a valid one that has the same prefix. The valid one routes

@@ -144,6 +144,15 @@ so write codes as they're printed on the label. Quotes let a prefix end in a spa
 **Nothing warns about a missing space in CODES.** `E11AA`, meant as `E1 1AA`, goes by the rule for
 `E11`, and the plan can still be called fine.
 
+Nor does anything warn about these:
+- **A heading in CODES is read as a postcode.** `Postcode` gets a row, and a rule for `PO` that matches
+  nothing else is then not listed as never winning.
+- **A file that was cut short can pass.** `N1 9GU,500`, cut to `N1 9GU,50`, counts as 50 parcels.
+- **A vertical tab ends a comment,** though most editors don't show a new line there. What follows it
+  is read as a line of its own.
+- **`ü` encoded in two ways makes two names.** `Süd` with one character for its `ü` isn't the same
+  chute as `Süd` with a `u` and a combining mark.
+
 ## What's proved, and what's tested
 The proofs cover what the command works out. Reading your files and wording the report are mostly
 only tested, as the last list says.
