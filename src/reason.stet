@@ -95,12 +95,6 @@ pub proof fn reason_is_true(
   if checker.check(plan, served, full) returns findings
       and findings.unused_rules.has(rule)
       and plan.chutes.has(rule.chute) {
-    prove every i, code in served {
-      if code.starts_with(rule.prefix) {
-        findings.routes[i].prefix() is some(winner) and winner.starts_with(rule.prefix)
-      }
-    }
-
     prove every i, route in findings.routes {
       if route.prefix() is some(winner) and winner.starts_with(rule.prefix) {
         is_longest(plan, winner, served[i])
