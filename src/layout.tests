@@ -3,7 +3,8 @@
 import unicode
 import server/scenarios { run_command, write_file }
 import ./forecast
-import ./main
+import ./helpers { with_tool }
+import ./messages
 import ./plan
 import ./served
 import ./source { Mistake, Mistakes }
@@ -94,12 +95,7 @@ fn expect_comment_or_mistake(before: Str, rest: Str) {
     return
   }
 
-  message = if is_marked {
-    "this comment has a byte order mark, so files may have been joined without a line break"
-  } else {
-    "this may be a spreadsheet's error, and a comment needs a space after #"
-  }
-
+  message = if is_marked { messages.joined_files } else { messages.error_cell }
   expect served.parse(codes) fails Mistakes { all: [Mistake { line: 2, message }] }
   expect forecast.parse(batches) fails Mistakes { all: [Mistake { line: 2, message }] }
 }
@@ -125,7 +121,6 @@ data Spaced { before: List<u8>, inside: List<Run>, after: List<u8> }
 fn spaces(run: [u8]) -> Text { run.map(gap => "{gaps[Int(gap) % gaps.size]}").join("") }
 
 fn expect_one_code_on_each_line(lines: [Spaced]) {
-  message = "put one postcode on each line, with one space in it at most"
   var file = "", codes = List<Text>(), mistakes = List<Mistake>()
   for i, line in lines {
     rest = line.inside.map(run => "{spaces(run)}9GU").join("")
@@ -133,7 +128,7 @@ fn expect_one_code_on_each_line(lines: [Spaced]) {
     match line.inside {
       [] => codes.push("N{i}")
       [run] if not spaces(run).contains("\t") => codes.push("N{i} 9GU")
-      else => mistakes.push(Mistake { line: i + 1, message })
+      else => mistakes.push(Mistake { line: i + 1, message: messages.several_codes })
     }
   }
 
@@ -181,7 +176,7 @@ test "marks at the start of a line never change the report or the exit code" (
 ) with scenarios {
   plan_file = "chute A\n" + file_of(rules, i => "rule N{i} -> A")
   codes_file = file_of(codes, i => "N{i}")
-  scenarios.run(main.main, autostart: false, () => {
+  with_tool(() => {
     write_file("plan", plan_file)
     plain = run_command("plan -", input: codes_file)
     write_file("plan", with_marks(plan_file, counts))

@@ -1,37 +1,9 @@
 // These tests run the real main on a simulated machine.
 import server/scenarios { CommandResult, run_command, start_command, write_file }
+import ./helpers { lands, north, plan_file, refused, with_tool }
+import ./messages
 
-const plan_file = "chute A overflow B\nchute B overflow C\nchute C\nrule N -> A\n"
-const north = "chute North\nrule N -> North\n"
 const mark = "\u{feff}"  // A byte order mark.
-
-const bad_chute = "expected chute NAME, then capacity NUMBER, overflow NAME, both or neither"
-const bad_code = "a postcode can only have the letters A to Z, digits, hyphens and spaces"
-const several_codes = "put one postcode on each line, with one space in it at most"
-const no_codes = "the list has no postcodes"
-const second_forecast = "--parcels was given twice (see --help)"
-
-const joined_files =
-  "this comment has a byte order mark, so files may have been joined without a line break"
-
-const error_cell = "this may be a spreadsheet's error, and a comment needs a space after #"
-
-fn with_tool(scene: fn()) {
-  scenarios.run(main, autostart: false, files: [("plan", plan_file), ("codes", "n1 9gu\n")], scene)
-}
-
-fn lands(chute: Str) -> CommandResult {
-  CommandResult {
-    stdout: "Postcode  Prefix  Chute\nN1 9GU    N       {chute}\n\nNo problems found.\n",
-  }
-}
-
-fn refused(messages: [Str]) -> CommandResult {
-  CommandResult {
-    exit_code: 2,
-    stderr: messages.map(message => "chutecheck: {message}\n").join(""),
-  }
-}
 
 test "a sound plan exits with 0" with scenarios {
   with_tool(() => {
@@ -53,10 +25,10 @@ test "spaces around the names in --full are ignored, and so are repeats" with sc
 test "--full refuses each name that isn't a chute, even an empty one" with scenarios {
   with_tool(() => {
     expect run_command("plan codes --full 'A B, X ,' -f C -f Y") == refused([
-      `--full: the plan has no chute named "A B"`,
-      `--full: the plan has no chute named "X"`,
-      `--full: the plan has no chute named ""`,
-      `--full: the plan has no chute named "Y"`,
+      messages.unknown_full("A B"),
+      messages.unknown_full("X"),
+      messages.unknown_full(""),
+      messages.unknown_full("Y"),
     ])
   })
 }
@@ -77,13 +49,12 @@ test "input that can't be checked exits with 2, and prints no report" with scena
     write_file("bad", "chute\n\nrule N")
     write_file("binary", [u8(0xff), 0xfe])
     expect run_command("bad codes")
-      == refused(["bad:1: {bad_chute}", "bad:3: expected rule PREFIX -> CHUTE"])
+      == refused(["bad:1: {messages.bad_chute}", "bad:3: {messages.bad_rule}"])
 
-    expect run_command("plan -", input: "N1\nN2;N3") == refused(["-:2: {bad_code}"])
+    expect run_command("plan -", input: "N1\nN2;N3") == refused(["-:2: {messages.bad_code}"])
     expect run_command("plan binary") == refused(["binary: the text isn't UTF-8"])
     expect run_command("plan missing") == refused(["missing: no such file or folder"])
-    expect run_command("plan codes --full A,b")
-      == refused([`--full: the plan has no chute named "b"`])
+    expect run_command("plan codes --full A,b") == refused([messages.unknown_full("b")])
     expect run_command("plan").exit_code == 2
   })
 }
@@ -98,7 +69,7 @@ test "a byte order mark, as some editors write, is ignored" with scenarios {
 test "CODES isn't read until PLAN is well formed" with scenarios {
   with_tool(() => {
     write_file("bad", "rule N")
-    expect run_command("bad missing") == refused(["bad:1: expected rule PREFIX -> CHUTE"])
+    expect run_command("bad missing") == refused(["bad:1: {messages.bad_rule}"])
   })
 }
 
@@ -139,7 +110,7 @@ test "a line with a second code on it is refused" with scenarios {
   with_tool(() => {
     write_file("north", north)
     write_file("pasted", "N2 0AA\nN1 9GU{gap}M1 1AE\n")
-    expect run_command("north pasted") == refused(["pasted:2: {several_codes}"])
+    expect run_command("north pasted") == refused(["pasted:2: {messages.several_codes}"])
   })
 }
 
@@ -148,7 +119,7 @@ test "a tab inside a code is reported with the file's other malformed lines" wit
     write_file("berlin", "chute Berlin\nrule 10 -> Berlin\n")
     write_file("pasted", "1011?\n# pasted\n10115\t20095\n")
     expect run_command("berlin pasted")
-      == refused(["pasted:1: {bad_code}", "pasted:3: {several_codes}"])
+      == refused(["pasted:1: {messages.bad_code}", "pasted:3: {messages.several_codes}"])
   })
 }
 
@@ -168,18 +139,17 @@ test "a list with no postcodes is refused, whatever the plan holds" with scenari
   with_tool(() => {
     write_file("north", sort_plan)
     write_file("export", list)
-    expect run_command("north export") == refused(["export: {no_codes}"])
-    expect run_command("north -", input: list) == refused(["-: {no_codes}"])
+    expect run_command("north export") == refused(["export: {messages.no_codes}"])
+    expect run_command("north -", input: list) == refused(["-: {messages.no_codes}"])
   })
 }
 
 test "a list is only called empty if nothing else is wrong with the input" with scenarios {
   with_tool(() => {
     write_file("bad", "rule N")
-    expect run_command("bad -", input: "") == refused(["bad:1: expected rule PREFIX -> CHUTE"])
-    expect run_command("plan - --full X", input: "")
-      == refused([`--full: the plan has no chute named "X"`])
-    expect run_command("plan -", input: "N1?") == refused(["-:1: {bad_code}"])
+    expect run_command("bad -", input: "") == refused(["bad:1: {messages.bad_rule}"])
+    expect run_command("plan - --full X", input: "") == refused([messages.unknown_full("X")])
+    expect run_command("plan -", input: "N1?") == refused(["-:1: {messages.bad_code}"])
   })
 }
 
@@ -215,14 +185,15 @@ test "files that each began with a byte order mark are checked once they're join
 test "joined lists that were all empty have no postcodes" with scenarios {
   with_tool(() => {
     expect run_command("plan -", input: "{mark}{mark}\r\n{mark}# none\r\n{mark}")
-      == refused(["-: {no_codes}"])
+      == refused(["-: {messages.no_codes}"])
   })
 }
 
 test "a byte order mark anywhere else in a postcode's line is malformed" with scenarios {
   line = each("N2{mark}M1", "N2{mark}", " {mark}N2", "{mark} {mark}N2")
   with_tool(() => {
-    expect run_command("plan -", input: "{mark}N1\r\n{line}\r\n") == refused(["-:2: {bad_code}"])
+    expect run_command("plan -", input: "{mark}N1\r\n{line}\r\n")
+      == refused(["-:2: {messages.bad_code}"])
   })
 }
 
@@ -230,20 +201,25 @@ test "a comment that has swallowed another file's first line is refused" with sc
   with_tool(() => {
     write_file("lists", "N1 9GU\n# end of the north list{mark}M1 1AE\n")
     write_file("plans", "{north}# end{mark}chute L overflow L\n")
-    expect run_command("plan lists") == refused(["lists:2: {joined_files}"])
-    expect run_command("plans codes") == refused(["plans:3: {joined_files}"])
+    expect run_command("plan lists") == refused(["lists:2: {messages.joined_files}"])
+    expect run_command("plans codes") == refused(["plans:3: {messages.joined_files}"])
   })
 }
 
 test "a mark anywhere after a comment's # is reported with the other mistakes" with scenarios {
   comment = each("#{mark}", "{mark} # a {mark} ", "# a{mark}# b{mark}", "#\ta b{mark}N1,5")
   with_tool(() => {
-    keyword = "a line has to begin with chute, rule or #"
     write_file("bad", "?\n{comment}\r\n?")
-    expect run_command("bad codes")
-      == refused(["bad:1: {keyword}", "bad:2: {joined_files}", "bad:3: {keyword}"])
-    expect run_command("plan bad")
-      == refused(["bad:1: {bad_code}", "bad:2: {joined_files}", "bad:3: {bad_code}"])
+    expect run_command("bad codes") == refused([
+      "bad:1: {messages.bad_keyword}",
+      "bad:2: {messages.joined_files}",
+      "bad:3: {messages.bad_keyword}",
+    ])
+    expect run_command("plan bad") == refused([
+      "bad:1: {messages.bad_code}",
+      "bad:2: {messages.joined_files}",
+      "bad:3: {messages.bad_code}",
+    ])
   })
 }
 
@@ -263,20 +239,18 @@ test "without a forecast, capacities are only checked for their form" with scena
     write_file("small", "chute A capacity 1\nrule N -> A")
     write_file("bad", "chute A capacity 0\nrule N -> A")
     expect run_command("small codes") == lands("A")
-    expect run_command("bad codes")
-      == refused(["bad:1: a capacity has to be from 1 to 1000000000, in the digits 0 to 9 alone"])
+    expect run_command("bad codes") == refused(["bad:1: {messages.bad_capacity}"])
   })
 }
 
 test "every malformed line of the forecast is reported" with scenarios {
-  bad_count = "a count has to be from 0 to 1000000000, in the digits 0 to 9 alone"
   with_tool(() => {
     write_file("bad", "N1 9GU 40\nN1 9GU,-1\nN1 9GU,1000000001\nN1 9GU,5\nN1 9GU,1,200\n")
     expect run_command("plan codes --parcels bad") == refused([
       "bad:1: expected POSTCODE,COUNT",
-      "bad:2: {bad_count}",
-      "bad:3: {bad_count}",
-      "bad:5: {bad_count}",
+      "bad:2: {messages.bad_count}",
+      "bad:3: {messages.bad_count}",
+      "bad:5: {messages.bad_count}",
     ])
   })
 }
@@ -285,7 +259,7 @@ test "a forecast with no postcodes is refused, but one with no parcels isn't" wi
   with_tool(() => {
     for text in ["", "{mark}# early shift\n\n"] {
       write_file("export", text)
-      expect run_command("plan codes --parcels export") == refused(["export: {no_codes}"])
+      expect run_command("plan codes --parcels export") == refused(["export: {messages.no_codes}"])
     }
 
     write_file("quiet", "M1 1AE,0")
@@ -296,8 +270,8 @@ test "a forecast with no postcodes is refused, but one with no parcels isn't" wi
 test "the forecast isn't read until the rest of the input is accepted" with scenarios {
   with_tool(() => {
     command = "plan - --parcels missing"
-    expect run_command(command, input: "N1?") == refused(["-:1: {bad_code}"])
-    expect run_command(command, input: "") == refused(["-: {no_codes}"])
+    expect run_command(command, input: "N1?") == refused(["-:1: {messages.bad_code}"])
+    expect run_command(command, input: "") == refused(["-: {messages.no_codes}"])
     expect run_command(command, input: "N1") == refused(["missing: no such file or folder"])
   })
 }
@@ -306,7 +280,7 @@ test "a misspelled part of a chute's line gets a message that shows both parts" 
   with_tool(() => {
     for part in ["capcity 400", "overflw Spare", "overflow Spare capcity 400"] {
       write_file("bad", "chute North {part}\nrule LS -> North\n")
-      expect run_command("bad codes") == refused(["bad:1: {bad_chute}"])
+      expect run_command("bad codes") == refused(["bad:1: {messages.bad_chute}"])
     }
   })
 }
@@ -316,7 +290,7 @@ test "a second forecast is refused, and doesn't replace the first" with scenario
     write_file("north", "chute North capacity 400\nrule N -> North\n")
     write_file("a", "N1 9GU,500\n")
     write_file("b", "N1 9GU,10\n")
-    expect run_command("north codes --parcels a --parcels b") == refused([second_forecast])
+    expect run_command("north codes --parcels a --parcels b") == refused([messages.second_forecast])
   })
 }
 
@@ -327,7 +301,7 @@ test "a repeated --parcels is refused before any file is read, however it's writ
   words.insert(each(0..=4), each("--parcels a", "--parcels=a"))
   words.insert(each(0, 3, 5), each("--parcels a", "--parcels=b"))
   with_tool(() => {
-    expect run_command(words.join(" ")) == refused([second_forecast])
+    expect run_command(words.join(" ")) == refused([messages.second_forecast])
   })
 }
 
@@ -335,7 +309,8 @@ test "a spreadsheet's error in the forecast doesn't pass as a comment" with scen
   with_tool(() => {
     write_file("north", "chute North capacity 400\nrule N -> North\n")
     write_file("export", "N1 9GU,10\n#N/A,500\n")
-    expect run_command("north codes --parcels export") == refused(["export:2: {error_cell}"])
+    expect run_command("north codes --parcels export")
+      == refused(["export:2: {messages.error_cell}"])
   })
 }
 
@@ -343,14 +318,14 @@ test "a spreadsheet's error in CODES doesn't pass as a comment" with scenarios {
   with_tool(() => {
     write_file("north", "chute North capacity 400\nrule N -> North\n")
     write_file("export", "# served\nN1 9GU\n  #REF!\n")
-    expect run_command("north export") == refused(["export:3: {error_cell}"])
+    expect run_command("north export") == refused(["export:3: {messages.error_cell}"])
   })
 }
 
 test "an arrow in a chute's line doesn't declare a stray chute" with scenarios {
   with_tool(() => {
     write_file("slip", "chute East overflow West\nchute West\nchute West->East\nrule N -> East\n")
-    expect run_command("slip codes") == refused(["slip:3: a chute's name can't have -> in it"])
+    expect run_command("slip codes") == refused(["slip:3: {messages.arrow_in_name}"])
   })
 }
 
@@ -365,7 +340,6 @@ test "a name in another case doesn't declare a stray chute" with scenarios {
 test "an invisible character in a name is refused, by its number" with scenarios {
   with_tool(() => {
     write_file("pasted", "chute A\u{200b}\nrule N -> A\n")
-    expect run_command("pasted codes")
-      == refused(["pasted:1: a chute's name can't have the format character U+200B"])
+    expect run_command("pasted codes") == refused(["pasted:1: {messages.format_char("200B")}"])
   })
 }

@@ -1,28 +1,9 @@
 // These tests run the real main with --only, on a simulated machine.
-import server/scenarios { CommandResult, run_command }
-import ./main
+import server/scenarios { CommandResult }
+import ./helpers { expect_run, fine, refused }
+import ./messages
 
 const leeds = "chute North\nrule LS -> North\n"
-
-fn expect_run(plan: Str, codes: Str, flags: Str, expected: CommandResult, forecast: Str = "") {
-  scenarios.run(
-    main.main,
-    autostart: false,
-    files: [("plan", plan), ("codes", codes), ("forecast", forecast)],
-    () => { expect run_command("plan codes {flags}") == expected },
-  )
-}
-
-fn fine(tables: Str) -> CommandResult {
-  CommandResult { stdout: "{tables}\n\nNo problems found.\n" }
-}
-
-fn refused(messages: [Str]) -> CommandResult {
-  CommandResult {
-    exit_code: 2,
-    stderr: messages.map(message => "chutecheck: {message}\n").join(""),
-  }
-}
 
 test "only the area's codes get a row, and a code that's served twice counts once" with scenarios {
   plan = "chute East\nchute Spare\nrule E -> East\nrule E11 -> Spare\n"
@@ -137,8 +118,6 @@ test "each refused prefix is given as it was typed" with scenarios {
 
 test "mistakes in --only come after those in the forecast" with scenarios {
   flags = "--only '{each("LS*", "", "M1")}' --parcels forecast"
-  expected =
-    refused(["forecast:1: a count has to be from 0 to 1000000000, in the digits 0 to 9 alone"])
-
+  expected = refused(["forecast:1: {messages.bad_count}"])
   expect_run(leeds, "LS6 1AN\n", flags, expected, "LS6 1AN,many\n")
 }

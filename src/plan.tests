@@ -1,3 +1,5 @@
+import ./messages
+
 test "a plan's lines can come in any order" {
   plan = parse("""
     # The early shift
@@ -32,7 +34,7 @@ test "malformed lines are refused" {
 test "every mistake is reported, and declaring a chute twice is one" {
   expect parse("chute A\nrule\nchute A overflow B") fails Mistakes {
     all: [
-      Mistake { line: 2, message: "expected rule PREFIX -> CHUTE" },
+      Mistake { line: 2, message: messages.bad_rule },
       Mistake { line: 3, message: "chute A is already declared on line 1" },
     ],
   }
@@ -100,7 +102,7 @@ test "every format character is refused by its number, anywhere in any name" {
   (first, last) = each(format_runs)
   for number in first..=last {
     c = Char.of(u32(number)) else panic("no run has a surrogate")
-    message = "a chute's name can't have the format character U+{number.hex(4).upper_ascii()}"
+    message = messages.format_char(number.hex(4).upper_ascii())
     for line in ["{c}", "{c}Süd", "Sü{c}d", "Süd{c}"].flat_map(name => lines_naming(name)) {
       expect parse(line) fails Mistakes { all: [Mistake { line: 1, message }] }
     }
@@ -109,7 +111,7 @@ test "every format character is refused by its number, anywhere in any name" {
 
 test "a name's first format character is reported before its other faults" {
   expect parse("chute A,\u{1b}->\u{ad}\u{200b}") fails Mistakes {
-    all: [Mistake { line: 1, message: "a chute's name can't have the format character U+00AD" }],
+    all: [Mistake { line: 1, message: messages.format_char("00AD") }],
   }
 }
 

@@ -1,17 +1,6 @@
 // These tests run the real main with --parcels, on a simulated machine.
-import server/scenarios { CommandResult, run_command }
-import ./main
-
-fn expect_shift(plan: Str, codes: Str, forecast: Str, expected: CommandResult, flags: Str = "") {
-  scenarios.run(
-    main.main,
-    autostart: false,
-    files: [("plan", plan), ("codes", codes), ("forecast", forecast)],
-    () => {
-      expect run_command("plan codes --parcels forecast {flags}") == expected
-    },
-  )
-}
+import server/scenarios { CommandResult }
+import ./helpers { expect_run }
 
 test "a chute that merely fills isn't a problem" with scenarios {
   plan = """
@@ -44,7 +33,8 @@ test "a chute that merely fills isn't a problem" with scenarios {
 
     """
 
-  expect_shift(plan, codes, forecast, CommandResult { exit_code: 0, stdout }, "--full East")
+  expected = CommandResult { exit_code: 0, stdout }
+  expect_run(plan, codes, "--parcels forecast --full East", expected, forecast)
 }
 
 test "each kind of parcel with nowhere to go is listed" with scenarios {
@@ -108,7 +98,7 @@ test "each kind of parcel with nowhere to go is listed" with scenarios {
 
     """
 
-  expect_shift(plan, codes, forecast, CommandResult { exit_code: 1, stdout })
+  expect_run(plan, codes, "--parcels forecast", CommandResult { exit_code: 1, stdout }, forecast)
 }
 
 test "parcels take any room that a loop has" with scenarios {
@@ -143,7 +133,7 @@ test "parcels take any room that a loop has" with scenarios {
 
     """
 
-  expect_shift(plan, codes, forecast, CommandResult { exit_code: 1, stdout })
+  expect_run(plan, codes, "--parcels forecast", CommandResult { exit_code: 1, stdout }, forecast)
 }
 
 test "parcels left in a loop are listed once" with scenarios {
@@ -181,7 +171,8 @@ test "parcels left in a loop are listed once" with scenarios {
 
     """
 
-  expect_shift(plan, codes, forecast, CommandResult { exit_code: 1, stdout }, "--full B")
+  expected = CommandResult { exit_code: 1, stdout }
+  expect_run(plan, codes, "--parcels forecast --full B", expected, forecast)
 }
 
 test "a forecast code that isn't served is listed, and still routed" with scenarios {
@@ -218,7 +209,7 @@ test "a forecast code that isn't served is listed, and still routed" with scenar
 
     """
 
-  expect_shift(plan, codes, forecast, CommandResult { exit_code: 1, stdout })
+  expect_run(plan, codes, "--parcels forecast", CommandResult { exit_code: 1, stdout }, forecast)
 }
 
 test "totals can pass a billion, and columns count characters" with scenarios {
@@ -247,7 +238,7 @@ test "totals can pass a billion, and columns count characters" with scenarios {
 
     """
 
-  expect_shift(plan, codes, forecast, CommandResult { exit_code: 1, stdout })
+  expect_run(plan, codes, "--parcels forecast", CommandResult { exit_code: 1, stdout }, forecast)
 }
 
 test "a code that a spreadsheet has mangled is listed, and spoils the plan" with scenarios {
@@ -277,7 +268,7 @@ test "a code that a spreadsheet has mangled is listed, and spoils the plan" with
 
     """
 
-  expect_shift(plan, codes, forecast, CommandResult { exit_code: 1, stdout })
+  expect_run(plan, codes, "--parcels forecast", CommandResult { exit_code: 1, stdout }, forecast)
 }
 
 test "each unserved code comes once, with its total, where it first appears" with scenarios {
@@ -319,5 +310,6 @@ test "each unserved code comes once, with its total, where it first appears" wit
 
     """
 
-  expect_shift(plan, codes, forecast, CommandResult { exit_code: 1, stdout }, "--only N1")
+  expected = CommandResult { exit_code: 1, stdout }
+  expect_run(plan, codes, "--parcels forecast --only N1", expected, forecast)
 }
