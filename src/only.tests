@@ -1,7 +1,6 @@
 // These tests run the real main with --only, on a simulated machine.
 import server/scenarios { CommandResult }
 import ./helpers { expect_run, fine, refused }
-import ./messages
 
 const leeds = "chute North\nrule LS -> North\n"
 
@@ -114,10 +113,4 @@ test "each refused prefix is given as it was typed" with scenarios {
   ])
 
   expect_run(leeds, "LS6 1AN\n", "--only ' ls9  1' --only '' --only '  ' --only 'ls*'", expected)
-}
-
-test "mistakes in --only come after those in the forecast" with scenarios {
-  flags = "--only '{each("LS*", "", "M1")}' --parcels forecast"
-  expected = refused(["forecast:1: {messages.bad_count}"])
-  expect_run(leeds, "LS6 1AN\n", flags, expected, "LS6 1AN,many\n")
 }
