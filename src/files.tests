@@ -1,7 +1,7 @@
 // These tests run the real main on a simulated machine, to try what it accepts and refuses in its
 // files.
 import server/scenarios { CommandResult, run_command, write_file }
-import ./helpers { lands, north, plan_file, refused, with_tool }
+import ./helpers { expect_run, lands, north, plan_file, refused, with_tool }
 import ./messages
 
 const mark = "\u{feff}"  // A byte order mark.
@@ -30,6 +30,24 @@ test "a comment doesn't hide the chute after a soft line break" with scenarios {
         + "Overflow loops (1):\n  L -> L\n\nThe plan has problems.\n",
     }
   })
+}
+
+test "a line's number only counts LF, CR LF and CR" with scenarios {
+  plan = "chute North\r# late shift\u{b}rule N -> North\u{2028}rule E -> North\r\nrule W -> North\n"
+  stdout = """
+    Postcode  Prefix  Chute
+    N1 9GU    N       North
+    N2 0AA    N       North
+
+    Rules that never win (2):
+      line 2: E -> North (matches no served code)
+      line 3: W -> North (matches no served code)
+
+    The plan has problems.
+
+    """
+
+  expect_run(plan, "N1 9GU\u{2028}N2 0AA\n", "", CommandResult { exit_code: 1, stdout })
 }
 
 // ---- Byte order marks ----
@@ -102,6 +120,14 @@ test "a mark anywhere after a comment's # is reported with the other mistakes" w
   })
 }
 
+test "a comment with a mark and no space is reported for the mark" with scenarios {
+  plan = "{north}#end{mark}chute Late overflow Late\n"
+  expect_run(plan, "N1 9GU\n", "", refused(["plan:3: {messages.joined_files}"]))
+
+  expected = refused(["forecast:2: {messages.joined_files}"])
+  expect_run(north, "N1 9GU\n", "--parcels forecast", expected, "N1 9GU,10\n#N/A{mark}N1 9GU,500\n")
+}
+
 test "a spreadsheet's error in CODES doesn't pass as a comment" with scenarios {
   with_tool(() => {
     write_file("north", "chute North capacity 400\nrule N -> North\n")
@@ -170,6 +196,11 @@ test "an invisible character in a name is refused, by its number" with scenarios
     write_file("pasted", "chute A\u{200b}\nrule N -> A\n")
     expect run_command("pasted codes") == refused(["pasted:1: {messages.format_char("200B")}"])
   })
+}
+
+test "an overflow with several faults is reported for its first format character" with scenarios {
+  plan = "chute North overflow A,B->C\u{ad}\u{200b}\nrule N -> North\n"
+  expect_run(plan, "N1 9GU\n", "", refused(["plan:1: {messages.format_char("00AD")}"]))
 }
 
 // ---- CODES ----

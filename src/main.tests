@@ -2,7 +2,7 @@
 // What it makes of the files is in files.tests, its forecasts in shift.tests and --only in
 // only.tests.
 import server/scenarios { CommandResult, run_command, start_command, write_file }
-import ./helpers { expect_run, lands, refused, with_tool }
+import ./helpers { expect_run, lands, north, refused, with_tool }
 import ./messages
 
 // ---- Exit codes ----
@@ -24,6 +24,47 @@ test "a plan with problems exits with 1" with scenarios {
       stdout: "Postcode  Prefix  Chute\nN1 9GU    N       A\n\n"
         + "Overflow loops (1):\n  A -> A\n\nThe plan has problems.\n",
     }
+  })
+}
+
+test "a repeated rule isn't a problem, but a conflict that no code meets is" with scenarios {
+  plan = """
+    chute A overflow A
+    chute B
+    rule N -> A
+    rule N2 -> B
+    rule N1 -> A
+    rule n1 -> A
+    rule "" -> B
+    rule W -> A
+    rule W -> B
+    """
+
+  stdout = """
+    Postcode  Prefix  Chute
+    N2 0AA    N2      B
+    N1 9GU    N1      A
+    M1 1AE    ""      B
+
+    Overflow loops (1):
+      A -> A
+
+    Prefixes in conflict (1):
+      W goes to A on line 8, B on line 9
+
+    Rules that never win (3):
+      line 3: N -> A (always beaten by a longer prefix, such as N1)
+      line 8: W -> A (matches no served code)
+      line 9: W -> B (matches no served code)
+
+    The plan has problems.
+
+    """
+
+  with_tool(() => {
+    write_file("plan", plan)
+    expect run_command("plan -", input: "N2 0AA\nN1 9GU\nM1 1AE\n")
+      == CommandResult { exit_code: 1, stdout }
   })
 }
 
@@ -71,6 +112,43 @@ test "--full refuses each name that isn't a chute, even an empty one" with scena
   })
 }
 
+test "a code's row says why it can't leave the full chutes" with scenarios {
+  plan = """
+    chute North
+    chute South overflow Sprae
+    chute Feed overflow West
+    chute East overflow West
+    chute West overflow East
+    rule N -> North
+    rule S -> South
+    rule E -> Feed
+    """
+
+  stdout = """
+    Postcode  Prefix  Chute
+    E1 6AN    E       Feed (full) -> West (full) -> East (full) -> LOOP, back to West
+    N1 9GU    N       North (full) -> STUCK, no overflow
+    SE1 7PB   S       South (full) -> STUCK, Sprae isn't a chute
+
+    Overflow loops (1):
+      West -> East -> West
+
+    Overflows to an unknown chute (1):
+      line 2: South overflows to Sprae
+
+    Codes that only reach full chutes (3):
+      E1 6AN
+      N1 9GU
+      SE1 7PB
+
+    The plan has problems.
+
+    """
+
+  flags = "--full 'North, East' --full West,South,Feed"
+  expect_run(plan, "E1 6AN\nN1 9GU\nSE1 7PB\n", flags, CommandResult { exit_code: 1, stdout })
+}
+
 // ---- A repeated --parcels ----
 
 test "a second forecast is refused, and doesn't replace the first" with scenarios {
@@ -100,6 +178,10 @@ test "CODES isn't read until PLAN is well formed" with scenarios {
     write_file("bad", "rule N")
     expect run_command("bad missing") == refused(["bad:1: {messages.bad_rule}"])
   })
+}
+
+test "mistakes in --full come before those in CODES" with scenarios {
+  expect_run(north, "N1?\n", "--full North,Nroth", refused([messages.unknown_full("Nroth")]))
 }
 
 test "a list is only called empty if nothing else is wrong with the input" with scenarios {

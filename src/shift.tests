@@ -1,6 +1,6 @@
 // These tests run the real main with --parcels, on a simulated machine.
 import server/scenarios { CommandResult }
-import ./helpers { expect_run }
+import ./helpers { expect_run, fine }
 
 test "a chute that merely fills isn't a problem" with scenarios {
   plan = """
@@ -239,6 +239,29 @@ test "totals can pass a billion, and columns count characters" with scenarios {
     """
 
   expect_run(plan, codes, "--parcels forecast", CommandResult { exit_code: 1, stdout }, forecast)
+}
+
+test "a long cell sticks out of its column in both tables" with scenarios {
+  plan = """
+    chute Süd capacity 9
+    chute Oversize-and-fragile-bay
+    rule 8 -> Süd
+    rule 1 -> Oversize-and-fragile-bay
+    """
+
+  codes = "80331\n12345-67890-12345-67890\n"
+  forecast = "80331,4\n12345-67890-12345-67890,3\n"
+  tables = """
+    Postcode              Prefix  Chute
+    80331                 8       Süd
+    12345-67890-12345-67890  1       Oversize-and-fragile-bay
+
+    Chute                 Sent  Holds  Capacity
+    Süd                   4     4      9
+    Oversize-and-fragile-bay  3     3      no limit
+    """
+
+  expect_run(plan, codes, "--parcels forecast", fine(tables), forecast)
 }
 
 test "a code that a spreadsheet has mangled is listed, and spoils the plan" with scenarios {
