@@ -2,7 +2,7 @@
 import unicode
 import ./postcode { Code }
 import ./served
-import ./source { Mistake, Mistakes }
+import ./source { Malformed, Mistake, Mistakes }
 
 pub type Count = Int where 0 <= it <= 1_000_000_000
 
@@ -12,15 +12,13 @@ pub data Batch { code: Code, count: Count }
 const bad_shape = "expected POSTCODE,COUNT"
 const bad_count = "a count has to be from 0 to 1000000000, in the digits 0 to 9 alone"
 
-data Malformed { message: Text }
-
 fn parse_count(text: Str) -> Count? { Count.of(try text.parse_digits(10)) }
 
 fn parse_batch(text: Str) -> Batch {
   (before, some(after)) = text.cut(',') else fail Malformed { message: bad_shape }
   if before.is_empty() { fail Malformed { message: bad_shape } }
 
-  code = served.parse_code(unicode.trim(before)) catch e { fail Malformed { message: e.message } }
+  code = served.parse_code(unicode.trim(before))
   count = parse_count(unicode.trim(after)) else fail Malformed { message: bad_count }
   Batch { code, count }
 }
@@ -29,17 +27,19 @@ pub fn parse(file: Str) -> List<Batch> {
   // No line is dropped or counted twice.
   claim if succeeds {
     result.size == source.lines(file).size
-      and every i, line in source.lines(file) { parse_batch(line.text) == result[i] }
+      and every i, line in source.lines(file) { parse_batch(line.entry()) == result[i] }
   }
 
   var batches = List<Batch>(), mistakes = List<Mistake>()
   lines = source.lines(file)
   for at, line in lines {
     invariant if mistakes.is_empty() {
-      batches.size == at and every i in 0..at { parse_batch(lines[i].text) == batches[i] }
+      batches.size == at and every i in 0..at { parse_batch(lines[i].entry()) == batches[i] }
     }
 
-    batches.push(parse_batch(line.text)) catch e { mistakes.push(line.mistake(e.message)) }
+    batches.push(parse_batch(line.entry())) catch e {
+      mistakes.push(Mistake { line: line.number, message: e.message })
+    }
   }
 
   if not mistakes.is_empty() { fail Mistakes { all: mistakes } }

@@ -1,4 +1,4 @@
-// The messages that more than one test expects. They're written out here, and not taken from the
+// The messages that the tests expect. They're written out here, and not taken from the
 // program, so that a change to its wording fails a test.
 
 // For any file
@@ -8,8 +8,11 @@ pub const joined_files =
 // For PLAN
 pub const bad_keyword = "a line has to begin with chute, rule or #"
 pub const bad_chute = "expected chute NAME, then capacity NUMBER, overflow NAME, both or neither"
+pub const bad_parts = "expected chute NAME capacity NUMBER, with one overflow NAME at most"
 pub const bad_capacity = "a capacity has to be from 1 to 1000000000, in the digits 0 to 9 alone"
 pub const bad_rule = "expected rule PREFIX -> CHUTE"
+pub const bad_prefix = "expected a prefix of the letters A to Z, digits, hyphens and spaces"
+pub const bad_name = "a chute's name can't have a comma or a control character"
 pub const arrow_in_name = "a chute's name can't have -> in it"
 
 pub fn format_char(number: Str) -> Text {

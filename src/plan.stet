@@ -7,7 +7,7 @@
 // A plan may name chutes that it doesn't declare. Reporting that is the checker's job.
 import unicode
 import ./postcode { Code }
-import ./source { Mistake, Mistakes }
+import ./source { Malformed, Mistake, Mistakes }
 
 pub type Capacity = Int where 1 <= it <= 1_000_000_000
 
@@ -25,22 +25,18 @@ spec fn Plan.mentions(self, name: Text) -> Bool {
     or any rule in @rules { rule.chute == name }
 }
 
-table Malformed | message: Str {
-  keyword       | "a line has to begin with chute, rule or #"
-  chute         | "expected chute NAME, then capacity NUMBER, overflow NAME, both or neither"
-  parts         | "expected chute NAME capacity NUMBER, with one overflow NAME at most"
-  capacity      | "a capacity has to be from 1 to 1000000000, in the digits 0 to 9 alone"
-  rule          | "expected rule PREFIX -> CHUTE"
-  name          | "a chute's name can't have a comma or a control character"
-  arrow         | "a chute's name can't have -> in it"
-  prefix        | "expected a prefix of the letters A to Z, digits, hyphens and spaces"
-}
+const bad_keyword = "a line has to begin with chute, rule or #"
+const bad_chute = "expected chute NAME, then capacity NUMBER, overflow NAME, both or neither"
+const bad_parts = "expected chute NAME capacity NUMBER, with one overflow NAME at most"
+const bad_capacity = "a capacity has to be from 1 to 1000000000, in the digits 0 to 9 alone"
+const bad_rule = "expected rule PREFIX -> CHUTE"
+const bad_name = "a chute's name can't have a comma or a control character"
+const arrow_in_name = "a chute's name can't have -> in it"
+const bad_prefix = "expected a prefix of the letters A to Z, digits, hyphens and spaces"
 
-// A name has a character of Unicode's category Cf. Most can't be seen, so it's shown by its number.
-data FormatChar { found: Char }
-
-fn FormatChar.message(self) -> Text {
-  "a chute's name can't have the format character U+{Int(@found).hex(4).upper_ascii()}"
+// Most characters of Unicode's category Cf can't be seen, so one is shown by its number.
+fn format_char_in_name(found: Char) -> Text {
+  "a chute's name can't have the format character U+{Int(found).hex(4).upper_ascii()}"
 }
 
 type Statement =
@@ -56,17 +52,20 @@ fn parse_name(word: Str) -> Text {
   claim if succeeds { not has_format_char(result) }
 
   if word.char_list().first_where(c => unicode.category(c) == :format) is some(found) {
-    fail FormatChar { found }
+    fail Malformed { message: format_char_in_name(found) }
   }
 
-  if word.chars.any(c => c == ',' or c.is_unsafe_to_print()) { fail Malformed.name }
-  if word.contains("->") { fail Malformed.arrow }
+  if word.chars.any(c => c == ',' or c.is_unsafe_to_print()) {
+    fail Malformed { message: bad_name }
+  }
+
+  if word.contains("->") { fail Malformed { message: arrow_in_name } }
   word
 }
 
 fn parse_capacity(word: Str) -> Capacity {
-  number = word.parse_digits(10) else fail Malformed.capacity
-  Capacity.of(number) else fail Malformed.capacity
+  number = word.parse_digits(10) else fail Malformed { message: bad_capacity }
+  Capacity.of(number) else fail Malformed { message: bad_capacity }
 }
 
 // A keyword is known by its position, so a chute may be named capacity or overflow.
@@ -79,17 +78,19 @@ fn parse_chute(text: Str) -> Statement {
     [_, "capacity", _] => (none, words[2])
     [_, "overflow", _, "capacity", _] => (words[2], words[4])
     [_, "capacity", _, "overflow", _] => (words[4], words[2])
-    [_, "capacity", ..] | [_, "overflow", _, "capacity", ..] => fail Malformed.parts
-    else => fail Malformed.chute
+    [_, "capacity", ..] | [_, "overflow", _, "capacity", ..] => fail Malformed {
+      message: bad_parts,
+    }
+    else => fail Malformed { message: bad_chute }
   }
 
   :chute(parse_name(words[0]), overflow.map(parse_name), capacity.map(parse_capacity))
 }
 
 fn parse_rule(text: Str) -> Statement {
-  (written, some(target)) = text.cut_text("->") else fail Malformed.rule
-  [chute] = unicode.words(target) else fail Malformed.rule
-  prefix = postcode.parse_prefix(written) else fail Malformed.prefix
+  (written, some(target)) = text.cut_text("->") else fail Malformed { message: bad_rule }
+  [chute] = unicode.words(target) else fail Malformed { message: bad_rule }
+  prefix = postcode.parse_prefix(written) else fail Malformed { message: bad_prefix }
   :rule(prefix, parse_name(chute))
 }
 
@@ -98,7 +99,7 @@ fn parse_statement(text: Str) -> Statement {
   match keyword.lower_ascii() {
     "chute" => parse_chute(rest)
     "rule" => parse_rule(rest)
-    else => fail Malformed.keyword
+    else => fail Malformed { message: bad_keyword }
   }
 }
 
@@ -153,20 +154,16 @@ pub fn parse(file: Str) -> Plan {
       if plan.mentions(name) { not has_format_char(name) }
     }
 
-    statement = parse_statement(line.text) catch e {
-      message: Text = match e {
-        Malformed(fault) => fault.message
-        FormatChar(fault) => fault.message()
-      }
-
-      mistakes.push(line.mistake(message))
+    statement = parse_statement(line.entry()) catch e {
+      mistakes.push(Mistake { line: line.number, message: e.message })
       continue
     }
 
     match statement {
       :rule(prefix, chute) => plan.rules.push(Rule { line: line.number, prefix, chute })
       :chute(name, overflow, capacity) => if spellings.get(name.lower_ascii()) is some(first) {
-        mistakes.push(line.mistake(clash(name, first, plan.chutes[first].line)))
+        message = clash(name, first, plan.chutes[first].line)
+        mistakes.push(Mistake { line: line.number, message })
       } else {
         spellings[name.lower_ascii()] = name
         plan.chutes[name] = Chute { line: line.number, overflow, capacity }

@@ -20,15 +20,26 @@ test "a plan's lines can come in any order" {
   ]
 }
 
+fn expect_malformed(line: Str, message: Text) {
+  expect parse_statement(line) fails Malformed { message }
+}
+
 test "malformed lines are refused" {
-  expect parse_statement(each("E1 -> A", "chutes A", "ruleE1 -> A")) fails :keyword
-  expect parse_statement(
-    each("chute", "chute A B", "chute A overflow", "chute A to B")
-  ) fails :chute
-  expect parse_statement(each("rule", "rule E1 A", "rule E1 ->", "rule E1 -> A # city")) fails :rule
-  expect parse_statement(each("chute A,B", "chute A overflow B,C", "rule E1 -> \u{1b}")) fails :name
-  expect parse_statement("chute A,B overflow C") fails :name
-  expect parse_statement(each("rule -> A", "rule E* -> A", "rule \"E1 -> A")) fails :prefix
+  expect_malformed(each("E1 -> A", "chutes A", "ruleE1 -> A"), messages.bad_keyword)
+  expect_malformed(
+    each("chute", "chute A B", "chute A overflow", "chute A to B"),
+    messages.bad_chute,
+  )
+  expect_malformed(
+    each("rule", "rule E1 A", "rule E1 ->", "rule E1 -> A # city"),
+    messages.bad_rule,
+  )
+  expect_malformed(
+    each("chute A,B", "chute A overflow B,C", "rule E1 -> \u{1b}"),
+    messages.bad_name,
+  )
+  expect_malformed("chute A,B overflow C", messages.bad_name)
+  expect_malformed(each("rule -> A", "rule E* -> A", "rule \"E1 -> A"), messages.bad_prefix)
 }
 
 test "every mistake is reported, and declaring a chute twice is one" {
@@ -67,7 +78,7 @@ fn lines_naming(name: Str) -> List<Text> {
 
 test "no name can have an arrow, but it can have either half of one" {
   for line in lines_naming(each("West->East", "->", "->A", "A->", "A-->B")) {
-    expect parse_statement(line) fails :arrow
+    expect_malformed(line, messages.arrow_in_name)
   }
 
   for line in lines_naming(each("Süd-Ost", "A>B", ">-", "A-", "A<-B")) { _ = parse(line) }
@@ -149,12 +160,12 @@ test "a capacity is from 1 to 1000000000, in digits alone" {
   for number in [
     "0", "1000000001", "18446744073709551617", "-1", "+1", "1,000", "1_0", "1.0", "٣",
   ] {
-    expect parse_statement("chute A capacity {number}") fails :capacity
+    expect_malformed("chute A capacity {number}", messages.bad_capacity)
   }
 }
 
 test "each part of a chute's line comes once at most, and has its value" {
-  expect parse_statement("chute A overflow B overflow B") fails :chute
+  expect_malformed("chute A overflow B overflow B", messages.bad_chute)
   parts = each(
     "capacity",
     "capacity 1 000",
@@ -163,7 +174,7 @@ test "each part of a chute's line comes once at most, and has its value" {
     "overflow B capacity",
     "overflow B capacity 5 overflow B",
   )
-  expect parse_statement("chute A {parts}") fails :parts
+  expect_malformed("chute A {parts}", messages.bad_parts)
 }
 
 test "a keyword can be a chute's name" {

@@ -1,6 +1,6 @@
 // Reads the list of postcodes that the depot serves, which has one on each line.
 import ./postcode { Code }
-import ./source { Mistake, Mistakes }
+import ./source { Line, Malformed, Mistake, Mistakes }
 
 const bad_code = "a postcode can only have the letters A to Z, digits, hyphens and spaces"
 const several_codes = "put one postcode on each line, with one space in it at most"
@@ -24,55 +24,51 @@ fn may_hold_several(text: Str) -> Bool {
   chars[first..=last].any(c => c == '\t' or not c.is_space())
 }
 
-pub data BadCode { message: Text }
-
 // Reads a trimmed text that should hold just one code.
 pub fn parse_code(text: Str) -> Code {
   claim fails == (is_crowded(text.char_list()) or postcode.parse(text) is none)
   claim if succeeds { postcode.parse(text) == result }
 
-  if may_hold_several(text) { fail BadCode { message: several_codes } }
-  postcode.parse(text) else fail BadCode { message: bad_code }
+  if may_hold_several(text) { fail Malformed { message: several_codes } }
+  postcode.parse(text) else fail Malformed { message: bad_code }
+}
+
+// The line's postcode, or none if the line is malformed.
+spec fn code_on(line: Line) -> Code? {
+  :entry(text) = line.content else return none
+  if is_crowded(text.char_list()) { none } else { postcode.parse(text) }
 }
 
 // Returns each code once, in the order that they first appear.
 pub fn parse(file: Str) -> List<Code> {
-  claim fails == any line in source.lines(file) {
-    is_crowded(line.text.char_list()) or postcode.parse(line.text) is none
-  }
-
+  claim fails == any line in source.lines(file) { code_on(line) is none }
   claim if succeeds { result.all_distinct(code => code) }
   claim if succeeds {
-    every line in source.lines(file) {
-      postcode.parse(line.text) is some(code) and result.has(code)
-    }
+    every line in source.lines(file) { code_on(line) is some(code) and result.has(code) }
   }
 
   claim if succeeds {
     every code in result {
-      any line in source.lines(file) { postcode.parse(line.text) == code }
+      any line in source.lines(file) { code_on(line) == code }
     }
   }
 
   var codes = Set<Code>(), mistakes = List<Mistake>()
   lines = source.lines(file)
   for at, line in lines {
-    invariant mistakes.is_empty() == every done in lines[..at] {
-      not is_crowded(done.text.char_list()) and postcode.parse(done.text) is not none
-    }
-
+    invariant mistakes.is_empty() == every done in lines[..at] { code_on(done) is not none }
     invariant if mistakes.is_empty() {
       every done in lines[..at] {
-        if postcode.parse(done.text) is some(code) { codes.has(code) }
+        if code_on(done) is some(code) { codes.has(code) }
       }
     }
 
     invariant every code in codes {
-      any done in lines[..at] { postcode.parse(done.text) == code }
+      any done in lines[..at] { code_on(done) == code }
     }
 
-    code = parse_code(line.text) catch e {
-      mistakes.push(line.mistake(e.message))
+    code = parse_code(line.entry()) catch e {
+      mistakes.push(Mistake { line: line.number, message: e.message })
       continue
     }
 
