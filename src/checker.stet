@@ -1,10 +1,11 @@
 // Works out where each served code would land, and what's wrong with the plan.
-import ./forecast { Batch }
+import ./forecast { Batch, Total }
 import ./overflow { Journey, Loop }
-import ./parcels { Tally, Total, serves_all }
+import ./parcels { Tally }
 import ./plan { Plan, Rule }
 import ./postcode { Code }
 import ./routing { Router, disagrees, is_covered, is_longest, sends }
+import ./unserved
 
 pub type Outcome =
   | no_rule
@@ -244,10 +245,10 @@ pub fn check(
   claim result.is_fine()
     == (is_sound(plan, served, full)
       and not result.has_unplaced_parcels()
-      and if batches is some(all) { serves_all(served, all) })
+      and if batches is some(all) { unserved.serves_all(served, all) })
 
   claim if batches is some(all) {
-    parcels.are_unserved(served, all, result.unserved)
+    unserved.are_unserved(served, all, result.unserved)
   } else {
     result.unserved.is_empty()
   }
@@ -271,7 +272,7 @@ pub fn check(
   }
 
   // Nor while there are parcels for a code that isn't served, which may belong on any chute.
-  claim if result.is_fine() and batches is some(all) { serves_all(served, all) }
+  claim if result.is_fine() and batches is some(all) { unserved.serves_all(served, all) }
 
   // No chute is counted on for room that it hasn't got.
   claim if result.tally is some(tally) {
@@ -295,7 +296,7 @@ pub fn check(
     unknown_overflows: unknown_overflows(plan),
     stranded: stranded_codes(routes),
     tally: batches.map(all => parcels.tally(router, full, loops, all)),
-    unserved: batches.map(all => parcels.unserved(served, all)) else Map(),
+    unserved: batches.map(all => unserved.find(served, all)) else Map(),
     loops,
     routes,
   }

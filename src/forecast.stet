@@ -4,10 +4,21 @@ import ./postcode { Code }
 import ./served
 import ./source { Malformed, Mistake, Mistakes }
 
-pub type Count = Int where 0 <= it <= 1_000_000_000
+// The most parcels that one line can have.
+pub const max_count = 1_000_000_000
+
+pub type Count = Int where 0 <= it <= max_count
+
+// A number of parcels. It's wide enough that no forecast's counts can overflow it.
+pub type Total = i128 where it >= 0
 
 // The parcels on one line of the forecast. A code may have several batches.
 pub data Batch { code: Code, count: Count }
+
+// All of a code's parcels.
+pub spec fn forecast_for(batches: [Batch], code: Code) -> Int {
+  batches.sum(batch => if batch.code == code { batch.count } else { 0 })
+}
 
 const bad_shape = "expected POSTCODE,COUNT"
 const bad_count = "a count has to be from 0 to 1000000000, in the digits 0 to 9 alone"

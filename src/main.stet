@@ -14,6 +14,7 @@ import ./postcode { Code }
 import ./report
 import ./served
 import ./source
+import ./unserved
 
 // Shows where each served postcode would land, and what's wrong with the sort plan.
 data Options {
@@ -135,7 +136,7 @@ fn main() -> u8 {
   claim after checker.check(sort_plan, codes, full, batches) returned findings {
     is_fine = checker.is_sound(sort_plan, codes, full)
       and not findings.has_unplaced_parcels()
-      and if batches is some(all) { parcels.serves_all(codes, all) }
+      and if batches is some(all) { unserved.serves_all(codes, all) }
 
     (io.with_stdout failed and result == 3)
       or (io.with_stdout never failed and result == if is_fine { 0 } else { 1 })

@@ -2,16 +2,13 @@
 //
 // All the parcels are first piled on the chutes that the rules send them to. Then each chute passes
 // on what it has no room for, so a chain is followed once, however many chutes feed it.
-import ./forecast { Batch }
+import ./forecast { Batch, Total, forecast_for, max_count }
 import ./overflow { Loop, is_in_loop, is_loop, overflows_to }
 import ./plan { Capacity, Chutes, Plan }
 import ./postcode { Code }
 import ./routing { Router, disagrees, is_covered, is_longest }
 
 part proofs/parcels
-
-// A number of parcels. It's wide enough that no forecast's counts can overflow it.
-pub type Total = i128 where it >= 0
 
 pub type Limit = no_limit | capacity(Capacity) | already_full
 pub data Load { limit: Limit, sent: Total = 0, holds: Total = 0 }
@@ -76,10 +73,6 @@ pub spec fn goes_to(plan: Plan, code: Code, chute: Text) -> Bool {
 
 pub spec fn sent_to(plan: Plan, batches: [Batch], chute: Text) -> Int {
   batches.sum(batch => if goes_to(plan, batch.code, chute) { batch.count } else { 0 })
-}
-
-pub spec fn forecast_for(batches: [Batch], code: Code) -> Int {
-  batches.sum(batch => if batch.code == code { batch.count } else { 0 })
 }
 
 pub spec fn Place.code(self) -> Code? {
@@ -218,9 +211,9 @@ fn send(router: Router, full: Set<Text>, batches: [Batch]) -> Tally {
       load.sent == sent_to(router.plan, batches[..at], name) and load.holds == load.sent
     }
 
-    invariant every _, load in loads { load.sent <= at * 1_000_000_000 }
+    invariant every _, load in loads { load.sent <= at * max_count }
     invariant every place, count in unrouted {
-      is_unrouted(router.plan, place) and count <= at * 1_000_000_000
+      is_unrouted(router.plan, place) and count <= at * max_count
     }
 
     invariant every place: Place {
@@ -288,7 +281,7 @@ fn Shift.spill(edit self, name: Text) {
   }
 
   if @plan.chutes[name].overflow is some(next) and @plan.chutes.has(next) {
-    proof sum_bounds(@batches, batch => batch.count, 0, 1_000_000_000)
+    proof sum_bounds(@batches, batch => batch.count, 0, max_count)
     count = @tally.loads[name].shed()
     prove @tally.loads[next].holds <= @tally.loads.values().sum(load => load.holds)
     @tally.loads[next].holds += count
@@ -407,40 +400,6 @@ pub fn tally(router: Router, full: Set<Text>, loops: [Loop], batches: [Batch]) -
   prove shift.tally.loads.values().sum(load => load.holds) >= 0
   prove shift.tally.total() <= i128.max_value()
   shift.tally
-}
-
-// Whether every parcel is for a served code.
-pub spec fn serves_all(served: [Code], batches: [Batch]) -> Bool {
-  every batch in batches { batch.count == 0 or served.has(batch.code) }
-}
-
-// Whether the totals are those of just the codes that have parcels and aren't served.
-pub spec fn are_unserved(served: [Code], batches: [Batch], totals: Map<Code, Total>) -> Bool {
-  every code: Code {
-    totals.has(code) == (not served.has(code) and forecast_for(batches, code) > 0)
-      and if totals.get(code) is some(total) { total == forecast_for(batches, code) }
-  }
-}
-
-// A code keeps the place of its first line, even if that line has no parcels.
-pub fn unserved(served: [Code], batches: [Batch]) -> Map<Code, Total> {
-  claim never panics
-  claim are_unserved(served, batches, result)
-  claim result.is_empty() == serves_all(served, batches)
-
-  known = Set.of(served)
-  var totals = Map<Code, Total>()
-  for at, batch in batches {
-    invariant every code, total in totals { not served.has(code) and total <= at * 1_000_000_000 }
-    invariant every code: Code {
-      served.has(code) or (totals.get(code) else 0) == forecast_for(batches[..at], code)
-    }
-
-    if not known.has(batch.code) { totals.get_or_insert(batch.code, 0) += batch.count }
-  }
-
-  totals.retain((_, total) => total > 0)
-  totals
 }
 
 // Whether `other` has each of the plan's chutes and rules, on whatever line.

@@ -89,8 +89,3 @@ test "the numbers don't depend on the order of the lines in any file" (
 
   expect answers.size == 1
 }
-
-test "an unserved code's total can pass a billion" {
-  batches = forecast.parse("N1,5\n" + "M1,1000000000\n".repeat(5))
-  expect unserved(["N1"], batches).map((code, total) => "{total} {code}") == ["5000000000 M1"]
-}
