@@ -1,10 +1,11 @@
 // Works out where each served code would land, and what's wrong with the plan.
 import ./forecast { Batch, Total }
 import ./overflow { Journey, Loop }
-import ./parcels { Tally }
+import ./parcels
 import ./plan { Plan, Rule }
 import ./postcode { Code }
 import ./routing { Router, disagrees, is_covered, is_longest, sends }
+import ./tally { Tally }
 import ./unserved
 
 pub type Outcome =

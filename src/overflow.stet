@@ -16,6 +16,11 @@ pub spec fn overflows_to(chutes: Chutes, from: Str, to: Str) -> Bool {
   chutes.get(from) is some(chute) and chute.overflow is some(overflow) and overflow == to
 }
 
+// Whether this is a chute that has no overflow, or an unknown one.
+pub spec fn ends_chain(chutes: Chutes, name: Text) -> Bool {
+  chutes.get(name) is some(chute) and not (chute.overflow is some(next) and chutes.has(next))
+}
+
 // Whether each chute overflows to the next.
 pub spec fn is_chain(chutes: Chutes, names: [Text]) -> Bool {
   every i in 1..names.size { overflows_to(chutes, names[i - 1], names[i]) }

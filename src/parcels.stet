@@ -3,165 +3,12 @@
 // All the parcels are first piled on the chutes that the rules send them to. Then each chute passes
 // on what it has no room for, so a chain is followed once, however many chutes feed it.
 import ./forecast { Batch, Total, forecast_for, max_count }
-import ./overflow { Loop, is_in_loop, is_loop, overflows_to }
-import ./plan { Capacity, Chutes, Plan }
+import ./overflow { Loop, ends_chain, is_in_loop, is_loop, overflows_to }
+import ./plan { Chutes, Plan }
 import ./postcode { Code }
-import ./routing { Router, disagrees, is_covered, is_longest }
-
-part proofs/parcels
-
-pub type Limit = no_limit | capacity(Capacity) | already_full
-pub data Load { limit: Limit, sent: Total = 0, holds: Total = 0 }
-
-// Where parcels are left if they don't land.
-pub type Place =
-  | no_rule(Code)
-  | conflict(Code)
-  | no_overflow(chute: Text)
-  | unknown_overflow(chute: Text, overflow: Text)
-  | in_loop(Loop)
-
-pub data Unplaced { count: Total, place: Place }
-
-// Parcels that rode on from one chute to the next.
-pub data Move { from: Text, to: Text, count: Total }
-
-// The loads and the unplaced parcels are in the report's order.
-pub data Tally {
-  loads: Map<Text, Load>,
-  unplaced: List<Unplaced>,
-  moves: ProofOnly<List<Move>> = proof_only([]),
-}
-
-pub spec fn Tally.total(self) -> Int {
-  @loads.values().sum(load => load.holds) + @unplaced.sum(left => left.count)
-}
-
-pub spec fn Tally.has_room(self, name: Text) -> Bool {
-  @loads.get(name) is some(load) and match load.limit {
-    :no_limit => true
-    :capacity(capacity) => load.holds < capacity
-    :already_full => false
-  }
-}
-
-pub spec fn Tally.is_overfull(self, name: Text) -> Bool {
-  @loads.get(name) is some(load) and match load.limit {
-    :no_limit => false
-    :capacity(capacity) => load.holds > capacity
-    :already_full => load.holds > 0
-  }
-}
-
-// Whether there's a load for just the plan's chutes, each with its own limit.
-pub spec fn has_right_limits(chutes: Chutes, full: Set<Text>, loads: Map<Text, Load>) -> Bool {
-  (every name, _ in chutes { loads.has(name) }) and every name, load in loads {
-    chutes.get(name) is some(chute) and match load.limit {
-      :no_limit => not full.has(name) and chute.capacity is none
-      :capacity(capacity) => not full.has(name) and chute.capacity == capacity
-      :already_full => full.has(name)
-    }
-  }
-}
-
-// Whether the rules send this code straight to this chute.
-pub spec fn goes_to(plan: Plan, code: Code, chute: Text) -> Bool {
-  plan.chutes.has(chute) and any rule in plan.rules {
-    rule.chute == chute and is_longest(plan, rule.prefix, code) and not disagrees(plan, rule.prefix)
-  }
-}
-
-pub spec fn sent_to(plan: Plan, batches: [Batch], chute: Text) -> Int {
-  batches.sum(batch => if goes_to(plan, batch.code, chute) { batch.count } else { 0 })
-}
-
-pub spec fn Place.code(self) -> Code? {
-  match self {
-    :no_rule(code) | :conflict(code) => code
-    else => none
-  }
-}
-
-// Whether what's said of this place is true, so that parcels there can go no further.
-pub spec fn Tally.is_dead_end(self, plan: Plan, place: Place) -> Bool {
-  match place {
-    :no_rule(_) | :conflict(_) => is_unrouted(plan, place)
-    :no_overflow(name) =>
-      plan.chutes.get(name) is some(chute) and chute.overflow is none and not @has_room(name)
-    :unknown_overflow(name, next) =>
-      overflows_to(plan.chutes, name, next) and not plan.chutes.has(next) and not @has_room(name)
-    :in_loop(names) => is_loop(plan.chutes, names) and every name in names { not @has_room(name) }
-  }
-}
-
-pub spec fn is_unrouted(plan: Plan, place: Place) -> Bool {
-  match place {
-    :no_rule(code) => not is_covered(plan, code)
-    :conflict(code) => any rule in plan.rules {
-      is_longest(plan, rule.prefix, code) and disagrees(plan, rule.prefix)
-    }
-    else => false
-  }
-}
-
-// A loop's parcels are counted as they come back to its first chute.
-pub spec fn Place.is_at(self, chute: Text) -> Bool {
-  match self {
-    :no_rule(_) | :conflict(_) => false
-    :no_overflow(name) | :unknown_overflow(name, _) => name == chute
-    :in_loop(names) => names.size > 0 and names[0] == chute
-  }
-}
-
-pub spec fn Tally.rode_in(self, chute: Text) -> Int {
-  @moves.sum(move => if move.to == chute { move.count } else { 0 })
-}
-
-pub spec fn Tally.rode_on(self, chute: Text) -> Int {
-  @moves.sum(move => if move.from == chute { move.count } else { 0 })
-}
-
-pub spec fn Tally.left_at(self, chute: Text) -> Int {
-  @unplaced.sum(left => if left.place.is_at(chute) { left.count } else { 0 })
-}
-
-// Whether the parcels got where they are along overflows, without passing a chute that has room.
-pub spec fn Tally.follows_overflows(self, plan: Plan) -> Bool {
-  is_balanced = every name, load in @loads {
-    load.sent + @rode_in(name) == load.holds + @rode_on(name) + @left_at(name)
-  }
-
-  moves_are_forced = every move in @moves {
-    overflows_to(plan.chutes, move.from, move.to)
-      and plan.chutes.has(move.to)
-      and (move.count == 0 or not @has_room(move.from))
-  }
-
-  is_balanced
-    and moves_are_forced
-    and every left in @unplaced { left.count > 0 and @is_dead_end(plan, left.place) }
-}
-
-// This holds at every step, even while some chutes are overfull.
-pub spec fn Tally.accounts_for(self, plan: Plan, full: Set<Text>, batches: [Batch]) -> Bool {
-  @total() == batches.sum(batch => batch.count)
-    and has_right_limits(plan.chutes, full, @loads)
-    and (every name, load in @loads { load.sent == sent_to(plan, batches, name) })
-    and @follows_overflows(plan)
-    and every left in @unplaced {
-      if left.place.code() is some(code) { left.count == forecast_for(batches, code) }
-    }
-}
-
-pub spec fn Tally.is_right(self, plan: Plan, full: Set<Text>, batches: [Batch]) -> Bool {
-  @accounts_for(plan, full, batches) and every name: Text { not @is_overfull(name) }
-}
-
-// The report adds up the unplaced parcels, and names each loop's first chute.
-pub spec fn Tally.can_be_shown(self) -> Bool {
-  @unplaced.sum(left => left.count) <= i128.max_value() and every left in @unplaced {
-    if left.place is :in_loop(names) { not names.is_empty() }
-  }
+import ./routing { Router }
+import ./tally {
+  Limit, Load, Move, Place, Tally, Unplaced, goes_to, has_right_limits, is_unrouted, sent_to,
 }
 
 fn empty_loads(chutes: Chutes, full: Set<Text>) -> Map<Text, Load> {
@@ -246,23 +93,19 @@ fn without_zeros(counts: Map<Place, Total>) -> List<Unplaced> {
 }
 
 // Removes the parcels that there's no room for, and returns their number.
-fn Load.shed(edit self) -> Total {
-  kept: Total = match @limit {
-    :no_limit => @holds
-    :capacity(capacity) => min(@holds, capacity)
+fn shed(edit load: Load) -> Total {
+  kept: Total = match load.limit {
+    :no_limit => load.holds
+    :capacity(capacity) => min(load.holds, capacity)
     :already_full => 0
   }
 
-  replace(edit @holds, kept) - kept
+  replace(edit load.holds, kept) - kept
 }
 
 // A tally whose parcels are still on their way.
 type Shift { plan: read Plan, full: read Set<Text>, batches: [Batch], tally: Tally }
   claim @tally.accounts_for(@plan, @full, @batches)
-
-spec fn ends_chain(chutes: Chutes, name: Text) -> Bool {
-  chutes.get(name) is some(chute) and not (chute.overflow is some(next) and chutes.has(next))
-}
 
 // Moves what a chute has no room for to its overflow, if that's a chute.
 fn Shift.spill(edit self, name: Text) {
@@ -282,7 +125,7 @@ fn Shift.spill(edit self, name: Text) {
 
   if @plan.chutes[name].overflow is some(next) and @plan.chutes.has(next) {
     proof sum_bounds(@batches, batch => batch.count, 0, max_count)
-    count = @tally.loads[name].shed()
+    count = shed(edit @tally.loads[name])
     prove @tally.loads[next].holds <= @tally.loads.values().sum(load => load.holds)
     @tally.loads[next].holds += count
     @tally.moves = proof_only(@tally.moves + [Move { from: name, to: next, count }])
@@ -302,7 +145,7 @@ fn Shift.leave(edit self, name: Text, take place: Place) {
     if @tally.is_overfull(other) { (old @tally).is_overfull(other) and other != name }
   }
 
-  count = @tally.loads[name].shed()
+  count = shed(edit @tally.loads[name])
   if count > 0 { @tally.unplaced.push(Unplaced { count, place }) }
   prove every other: Text { @tally.has_room(other) == (old @tally).has_room(other) }
 }
@@ -400,41 +243,4 @@ pub fn tally(router: Router, full: Set<Text>, loops: [Loop], batches: [Batch]) -
   prove shift.tally.loads.values().sum(load => load.holds) >= 0
   prove shift.tally.total() <= i128.max_value()
   shift.tally
-}
-
-// Whether `other` has each of the plan's chutes and rules, on whatever line.
-pub spec fn has_lines_of(other: Plan, plan: Plan) -> Bool {
-  routing.has_rules_of(other, plan) and every name, chute in plan.chutes {
-    other.chutes.get(name) is some(twin)
-      and twin.overflow == chute.overflow
-      and twin.capacity == chute.capacity
-  }
-}
-
-// Reordering the plan or the forecast doesn't change what any chute is sent, or what it holds.
-pub proof fn order_is_ignored(
-  first: Plan,
-  second: Plan,
-  full: Set<Text>,
-  batches: [Batch],
-  reordered: [Batch],
-  a: Tally,
-  b: Tally,
-) {
-  require has_lines_of(first, second),
-    has_lines_of(second, first),
-    is_permutation(batches, reordered)
-  require a.is_right(first, full, batches), b.is_right(second, full, reordered)
-
-  claim every name: Text { a.loads.get(name) == b.loads.get(name) }
-
-  prove every name: Text {
-    sent_to(first, batches, name) == sent_to(second, reordered, name)
-  } by {
-    same_parcels_are_sent(first, second, batches, reordered, name)
-  }
-
-  same_overflows_are_followed(first, second, b)
-  holds_no_more(first, a, b)
-  holds_no_more(first, b, a)
 }

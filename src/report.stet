@@ -3,10 +3,10 @@
 import ./area { Area }
 import ./checker { Findings, Route }
 import ./overflow { Journey, Loop }
-import ./parcels { Load, Place, Tally }
 import ./plan { Rule }
 import ./postcode { show_prefix }
 import ./reason { Reason }
+import ./tally { Load, Place, Tally }
 
 fn show_journey(journey: Journey) -> Text {
   end: Text = match journey.end {

@@ -1,9 +1,47 @@
-// Lemmas which show that the rules for a tally leave only one number for each chute to hold.
+// Proves that the order of the lines doesn't matter, since the rules for a tally leave only one
+// number for each chute to hold.
 //
 // Compare two right tallies, a and b. A chute can only hold or pass on more in b if its feeders
 // passed it that much more. Added up over all the chutes, what's passed on cancels out, which
 // leaves nothing more for any of them to hold.
-part of parcels
+part of tally
+
+// Whether `other` has each of the plan's chutes and rules, on whatever line.
+pub spec fn has_lines_of(other: Plan, plan: Plan) -> Bool {
+  routing.has_rules_of(other, plan) and every name, chute in plan.chutes {
+    other.chutes.get(name) is some(twin)
+      and twin.overflow == chute.overflow
+      and twin.capacity == chute.capacity
+  }
+}
+
+// Reordering the plan or the forecast doesn't change what any chute is sent, or what it holds.
+pub proof fn order_is_ignored(
+  first: Plan,
+  second: Plan,
+  full: Set<Text>,
+  batches: [Batch],
+  reordered: [Batch],
+  a: Tally,
+  b: Tally,
+) {
+  require has_lines_of(first, second),
+    has_lines_of(second, first),
+    is_permutation(batches, reordered)
+  require a.is_right(first, full, batches), b.is_right(second, full, reordered)
+
+  claim every name: Text { a.loads.get(name) == b.loads.get(name) }
+
+  prove every name: Text {
+    sent_to(first, batches, name) == sent_to(second, reordered, name)
+  } by {
+    same_parcels_are_sent(first, second, batches, reordered, name)
+  }
+
+  same_overflows_are_followed(first, second, b)
+  holds_no_more(first, a, b)
+  holds_no_more(first, b, a)
+}
 
 spec fn moved_from(moves: [Move], chute: Text) -> Int {
   moves.sum(move => if move.from == chute { move.count } else { 0 })
