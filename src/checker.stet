@@ -114,7 +114,7 @@ pub data Findings {
   unserved: Map<Code, Total>,  // The forecast's parcels for each code that isn't served.
 }
 
-pub fn Findings.has_unplaced_parcels(self) -> Bool {
+fn Findings.has_unplaced_parcels(self) -> Bool {
   @tally is some(tally) and not tally.unplaced.is_empty()
 }
 
@@ -171,7 +171,62 @@ fn unused_rules(plan: Plan, served: [Code], routes: [Route]) -> List<Rule> {
   plan.rules.filter(rule => not (plan.is_valid(rule) and winners.has(rule.prefix)))
 }
 
-// Whether nothing is wrong with the plan. This is about the inputs alone, and not the findings.
+// Whether each served code has its route, in their order.
+pub spec fn Findings.has_right_routes(self, plan: Plan, served: [Code], full: Set<Text>) -> Bool {
+  @routes.size == served.size and every i, found in @routes {
+    found.code == served[i] and is_right_route(plan, full, found)
+  }
+}
+
+// Whether the lists of codes with no rule, and of those that only reach full chutes, are exact.
+pub spec fn Findings.has_right_codes(self, plan: Plan, served: [Code], full: Set<Text>) -> Bool {
+  uncovered_is_exact = every code: Code {
+    @uncovered.has(code) == (served.has(code) and not is_covered(plan, code))
+  }
+
+  uncovered_is_exact and every code: Code {
+    @stranded.has(code) == (served.has(code) and only_reaches_full(plan, full, code))
+  }
+}
+
+// Whether the lists of invalid, conflicting and unused rules are exact.
+pub spec fn Findings.has_right_rules(self, plan: Plan, served: [Code]) -> Bool {
+  every rule: Rule {
+    @invalid_rules.has(rule) == (plan.rules.has(rule) and not plan.chutes.has(rule.chute))
+      and @conflicting_rules.has(rule)
+        == (plan.rules.has(rule) and plan.chutes.has(rule.chute) and disagrees(plan, rule.prefix))
+      and @unused_rules.has(rule) == (plan.rules.has(rule) and not ever_wins(plan, served, rule))
+  }
+}
+
+// Whether each unknown overflow and each loop is listed once, and nothing else is.
+pub spec fn Findings.has_right_overflows(self, plan: Plan) -> Bool {
+  unknown_is_exact = every found: UnknownOverflow {
+    @unknown_overflows.has(found) == is_unknown_overflow(plan, found)
+  }
+
+  unknown_is_exact
+    and @unknown_overflows.all_distinct(found => found.chute)
+    and overflow.are_all_loops(plan.chutes, @loops)
+    and overflow.has_no_repeats(@loops)
+}
+
+// Whether the tally and the unserved codes are the forecast's, or absent if there's no forecast.
+pub spec fn Findings.has_right_parcels(
+  self,
+  plan: Plan,
+  served: [Code],
+  full: Set<Text>,
+  batches: List<Batch>?,
+) -> Bool {
+  all = batches else return @tally is none and @unserved.is_empty()
+  @tally is some(tally)
+    and tally.is_right(plan, full, all)
+    and unserved.are_unserved(served, all, @unserved)
+}
+
+// Whether the plan works for these codes and full chutes, leaving any forecast aside. This is about
+// the inputs alone, and not the findings.
 pub spec fn is_sound(plan: Plan, served: [Code], full: Set<Text>) -> Bool {
   codes_land = every code in served {
     is_covered(plan, code) and not only_reaches_full(plan, full, code)
@@ -189,6 +244,20 @@ pub spec fn is_sound(plan: Plan, served: [Code], full: Set<Text>) -> Bool {
   codes_land and rules_work and overflows_exist and not has_loop
 }
 
+// The whole condition for calling a plan fine: it's sound, and every parcel that's forecast has
+// somewhere to go and is for a served code.
+pub spec fn has_no_problems(
+  plan: Plan,
+  served: [Code],
+  full: Set<Text>,
+  batches: List<Batch>?,
+  tally: Tally?,
+) -> Bool {
+  is_sound(plan, served, full)
+    and (if tally is some(counted) { counted.unplaced.is_empty() })
+    and if batches is some(all) { unserved.serves_all(served, all) }
+}
+
 pub fn check(
   plan: Plan,
   served: [Code],
@@ -199,63 +268,30 @@ pub fn check(
   claim never panics
   claim result.can_be_shown()
 
-  claim result.routes.size == served.size
-  claim every i, found in result.routes {
-    found.code == served[i] and is_right_route(plan, full, found)
-  }
+  claim result.has_right_routes(plan, served, full)
+  claim result.has_right_codes(plan, served, full)
+  claim result.has_right_rules(plan, served)
+  claim result.has_right_overflows(plan)
+  claim result.has_right_parcels(plan, served, full, batches)
 
-  claim every code: Code {
-    result.uncovered.has(code) == (served.has(code) and not is_covered(plan, code))
-  }
-
-  claim every rule: Rule {
-    result.invalid_rules.has(rule) == (plan.rules.has(rule) and not plan.chutes.has(rule.chute))
-  }
-
-  claim every rule: Rule {
-    result.conflicting_rules.has(rule)
-      == (plan.rules.has(rule) and plan.chutes.has(rule.chute) and disagrees(plan, rule.prefix))
-  }
-
-  claim every rule: Rule {
-    result.unused_rules.has(rule) == (plan.rules.has(rule) and not ever_wins(plan, served, rule))
-  }
-
-  claim every code: Code {
-    result.stranded.has(code) == (served.has(code) and only_reaches_full(plan, full, code))
-  }
-
-  claim every found: UnknownOverflow {
-    result.unknown_overflows.has(found) == is_unknown_overflow(plan, found)
-  }
-
-  claim result.unknown_overflows.all_distinct(found => found.chute)
-
-  claim every found in result.loops { overflow.is_loop(plan.chutes, found) }
-  claim overflow.has_no_repeats(result.loops)
-  claim every names: Loop {
-    if overflow.is_loop(plan.chutes, names) { overflow.shows_whole(result.loops, names) }
-  }
-
+  // Wherever parcels could ride forever, a loop is shown.
   claim every trap: List<Text> {
     if not trap.is_empty() and overflow.is_trap(plan.chutes, trap) {
       overflow.reaches(result.loops, trap)
     }
   }
 
-  claim result.is_fine()
-    == (is_sound(plan, served, full)
-      and not result.has_unplaced_parcels()
-      and if batches is some(all) { unserved.serves_all(served, all) })
-
-  claim if batches is some(all) {
-    unserved.are_unserved(served, all, result.unserved)
-  } else {
-    result.unserved.is_empty()
+  // No chute is counted on for room that it hasn't got.
+  claim if result.tally is some(tally) {
+    every name, load in tally.loads {
+      plan.chutes.get(name) is some(chute)
+        and (load.holds == 0 or not full.has(name))
+        and if chute.capacity is some(capacity) { load.holds <= capacity }
+    }
   }
 
-  claim (result.tally is none) == (batches is none)
-  claim if batches is some(all) and result.tally is some(tally) { tally.is_right(plan, full, all) }
+  // The verdict is exact. The two claims after this one rule out the harm of a wrong one.
+  claim result.is_fine() == has_no_problems(plan, served, full, batches, result.tally)
 
   // A plan isn't called fine while a served code has no real chute with room to land in.
   claim if result.is_fine() {
@@ -270,18 +306,6 @@ pub fn check(
   // Nor is it called fine unless the chutes hold every parcel that's forecast.
   claim if result.is_fine() and batches is some(all) and result.tally is some(tally) {
     tally.loads.values().sum(load => load.holds) == all.sum(batch => batch.count)
-  }
-
-  // Nor while there are parcels for a code that isn't served, which may belong on any chute.
-  claim if result.is_fine() and batches is some(all) { unserved.serves_all(served, all) }
-
-  // No chute is counted on for room that it hasn't got.
-  claim if result.tally is some(tally) {
-    every name, load in tally.loads {
-      plan.chutes.get(name) is some(chute)
-        and (load.holds == 0 or not full.has(name))
-        and if chute.capacity is some(capacity) { load.holds <= capacity }
-    }
   }
 
   router = Router(plan)

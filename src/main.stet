@@ -8,13 +8,11 @@ import unicode
 import ./area { Area }
 import ./checker
 import ./forecast
-import ./parcels
 import ./plan { Plan }
 import ./postcode { Code }
 import ./report
 import ./served
 import ./source
-import ./unserved
 
 // Shows where each served postcode would land, and what's wrong with the sort plan.
 data Options {
@@ -134,10 +132,7 @@ fn check_files(options: Options) -> (checker.Findings, Area?) {
 fn main() -> u8 {
   // Once a plan has been checked, the exit code is the verdict, unless the report was lost.
   claim after checker.check(sort_plan, codes, full, batches) returned findings {
-    is_fine = checker.is_sound(sort_plan, codes, full)
-      and not findings.has_unplaced_parcels()
-      and if batches is some(all) { unserved.serves_all(codes, all) }
-
+    is_fine = checker.has_no_problems(sort_plan, codes, full, batches, findings.tally)
     (io.with_stdout failed and result == 3)
       or (io.with_stdout never failed and result == if is_fine { 0 } else { 1 })
   }
