@@ -134,9 +134,38 @@ pub spec fn shows_whole(loops: [Loop], names: [Text]) -> Bool {
   }
 }
 
-// Walks from `start` to the end of its chain or to a chute that's been seen, and adds the chutes on
-// the way to `seen`. Returns the loop if the walk ran into itself.
+// Walks from `start` along its chain, and adds the chutes on the way to `seen`. Returns them in
+// that order. The walk stops before a chute that's been seen, or a name that isn't a chute.
+fn unseen_chain(chutes: Chutes, edit seen: Set<Text>, start: Str) -> List<Text> {
+  claim is_chain(chutes, result) and every name in result { chutes.has(name) }
+  claim result.all_distinct(name => name) and every name in result { not (old seen).has(name) }
+  claim every name: Text { seen.has(name) == ((old seen).has(name) or result.has(name)) }
+  claim if chutes.has(start) { seen.has(start) }
+  claim every next: Text {
+    if comes_next(chutes, start, result, next) and chutes.has(next) { seen.has(next) }
+  }
+
+  var path = List<Text>(), at: Text = start
+  while not seen.has(at) {
+    invariant is_chain(chutes, path) and comes_next(chutes, start, path, at)
+    invariant every name: Text { seen.has(name) == ((old seen).has(name) or path.has(name)) }
+    invariant path.all_distinct(name => name) and every name in path { not (old seen).has(name) }
+    invariant path.size == 0 or seen.has(start)
+    decreases chutes.keys().count(name => not seen.has(name))
+
+    chute = chutes.get(at) else break
+    seen.add(at)
+    path.push(at)
+    at = chute.overflow else break
+  }
+
+  path
+}
+
+// Walks the unseen chain from `start`, and returns the loop if it ran into itself.
 fn explore(chutes: Chutes, edit seen: Set<Text>, start: Str) -> Loop? {
+  proved require chutes.has(start)
+
   claim if result is some(found) { is_loop(chutes, found) }
   claim if result is some(found) {
     found.all_distinct(name => name)
@@ -152,24 +181,19 @@ fn explore(chutes: Chutes, edit seen: Set<Text>, start: Str) -> Loop? {
     }
   }
 
-  var path = List<Text>(), at: Text = start
-  while not seen.has(at) {
-    invariant is_chain(chutes, path) and comes_next(chutes, start, path, at)
-    invariant every name: Text { seen.has(name) == ((old seen).has(name) or path.has(name)) }
-    invariant path.all_distinct(name => name) and every name in path { not (old seen).has(name) }
-    invariant path.size == 0 or path[0] == start
-    invariant every trap: List<Text> {
-      if is_trap(chutes, trap) and any name in path { trap.has(name) } { trap.has(at) }
+  var path = unseen_chain(chutes, edit seen, start)
+  prove every trap: List<Text> {
+    if is_trap(chutes, trap) and any name in path { trap.has(name) } {
+      trap.has(path[path.size - 1])
     }
-
-    decreases chutes.keys().count(name => not seen.has(name))
-
-    seen.add(at)
-    path.push(at)
-    at = try (try chutes.get(at)).overflow
+  } by {
+    if path.find_where(name => trap.has(name)) is some(at) {
+      chain_stays_in_trap(chutes, trap, path, at, path.size - 1)
+    }
   }
 
-  path.split_off(try path.find(at))
+  next = try chutes[try path.last()].overflow
+  path.split_off(try path.find(next))
 }
 
 // Finds each loop once, whichever chutes are full.
@@ -209,29 +233,6 @@ pub fn find_loops(chutes: Chutes) -> List<Loop> {
   loops
 }
 
-// Returns the chutes from `start` up to the first that's been seen, and adds them to `seen`.
-fn unseen_chain(chutes: Chutes, edit seen: Set<Text>, start: Str) -> List<Text> {
-  claim is_chain(chutes, result) and every name in result { chutes.has(name) }
-  claim every name: Text { seen.has(name) == ((old seen).has(name) or result.has(name)) }
-  claim if chutes.has(start) { seen.has(start) }
-  claim every next: Text {
-    if comes_next(chutes, start, result, next) and chutes.has(next) { seen.has(next) }
-  }
-
-  var path = List<Text>(), at: Text = start
-  while chutes.has(at) and not seen.has(at) {
-    invariant is_chain(chutes, path) and comes_next(chutes, start, path, at)
-    invariant path.size == 0 or seen.has(start)
-    decreases chutes.keys().count(name => not seen.has(name))
-
-    seen.add(at)
-    path.push(at)
-    at = chutes[at].overflow else break
-  }
-
-  path
-}
-
 pub spec fn is_in_loop(loops: [Loop], name: Text) -> Bool {
   any found in loops { found.has(name) }
 }
@@ -244,7 +245,7 @@ pub spec fn are_all_loops(chutes: Chutes, loops: [Loop]) -> Bool {
 }
 
 // Whether any chute that one of these overflows to comes before it, or is in a loop.
-pub spec fn runs_upstream(chutes: Chutes, loops: [Loop], order: [Text]) -> Bool {
+pub spec fn is_downstream_first(chutes: Chutes, loops: [Loop], order: [Text]) -> Bool {
   every i, name in order {
     chutes.get(name) is some(chute)
       and if chute.overflow is some(next) and chutes.has(next) {
@@ -258,7 +259,7 @@ pub fn downstream_first(chutes: Chutes, loops: [Loop]) -> List<Text> {
   proved require are_all_loops(chutes, loops)
 
   claim every name, _ in chutes { result.has(name) or is_in_loop(loops, name) }
-  claim runs_upstream(chutes, loops, result)
+  claim is_downstream_first(chutes, loops, result)
 
   var order = List<Text>(), seen = Set<Text>()
   for names in loops { seen.extend(names) }
@@ -268,7 +269,7 @@ pub fn downstream_first(chutes: Chutes, loops: [Loop]) -> List<Text> {
     invariant every name, _ in chutes { _rest.has(name) or seen.has(name) }
 
     path = unseen_chain(chutes, edit seen, start)
-    proof chain_runs_upstream(chutes, loops, order, path)
+    proof chain_keeps_downstream_first(chutes, loops, order, path)
     order.append(path.reversed())
   }
 

@@ -58,8 +58,13 @@ proof fn loop_is_shown(chutes: Chutes, loops: [Loop], names: [Text]) {
   }
 }
 
-proof fn chain_runs_upstream(chutes: Chutes, loops: [Loop], order: [Text], path: List<Text>) {
-  require are_all_loops(chutes, loops), runs_upstream(chutes, loops, order)
+proof fn chain_keeps_downstream_first(
+  chutes: Chutes,
+  loops: [Loop],
+  order: [Text],
+  path: List<Text>,
+) {
+  require are_all_loops(chutes, loops), is_downstream_first(chutes, loops, order)
   require is_chain(chutes, path), every name in path { chutes.has(name) }
   require if path.last() is some(last)
       and chutes[last].overflow is some(next)
@@ -67,7 +72,7 @@ proof fn chain_runs_upstream(chutes: Chutes, loops: [Loop], order: [Text], path:
     order.has(next) or is_in_loop(loops, next) or path.has(next)
   }
 
-  claim runs_upstream(chutes, loops, order + path.reversed())
+  claim is_downstream_first(chutes, loops, order + path.reversed())
 
   if path.last() is some(last)
       and chutes[last].overflow is some(next)
