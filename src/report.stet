@@ -2,6 +2,7 @@
 // problem.
 import ./area { Area }
 import ./checker { Findings, Route }
+import ./columns
 import ./overflow { Journey, Loop }
 import ./plan { Rule }
 import ./postcode { show_prefix }
@@ -19,27 +20,24 @@ fn show_journey(journey: Journey) -> Text {
   journey.passed.map(name => "{name} (full) -> ").join("") + end
 }
 
-// A longer cell sticks out of its column, so that one stray line can't pad all the others.
-const max_column_width = 20
+fn prefix_cell(route: Route) -> Text { route.prefix().map(show_prefix) else "" }
+
+fn chute_cell(route: Route) -> Text {
+  match route.outcome {
+    :no_rule => "NO RULE"
+    :conflict(_) => "IN CONFLICT"
+    :sent(_, _, journey) => show_journey(journey)
+  }
+}
 
 fn route_table(routes: [read Route]) -> Text {
-  var code_width = "Postcode".size, prefix_width = "Prefix".size
-  for route in routes {
-    code_width = max(code_width, min(route.code.size, max_column_width))
-    if route.prefix() is some(prefix) {
-      prefix_width = max(prefix_width, min(show_prefix(prefix).size, max_column_width))
-    }
-  }
+  headings: [Str; 2] = ["Postcode", "Prefix"]
+  var layout = columns.for_headings(headings), text = ""
+  for route in routes { layout.fit([route.code, prefix_cell(route)]) }
 
-  var text = "{"Postcode".pad_end(code_width)}  {"Prefix".pad_end(prefix_width)}  Chute\n"
+  layout.add_row(edit text, headings, "Chute")
   for route in routes {
-    (prefix, chute): (Text, Text) = match route.outcome {
-      :no_rule => ("", "NO RULE")
-      :conflict(winner) => (show_prefix(winner), "IN CONFLICT")
-      :sent(winner, _, journey) => (show_prefix(winner), show_journey(journey))
-    }
-
-    text.add("{route.code.pad_end(code_width)}  {prefix.pad_end(prefix_width)}  {chute}\n")
+    layout.add_row(edit text, [route.code, prefix_cell(route)], chute_cell(route))
   }
 
   text
@@ -79,22 +77,13 @@ fn show_limit(load: Load) -> Text {
 }
 
 fn chute_table(tally: Tally) -> Text {
-  var rows: List<[Text; 4]> = [["Chute", "Sent", "Holds", "Capacity"]]
+  headings: [Str; 3] = ["Chute", "Sent", "Holds"]
+  var layout = columns.for_headings(headings), text = "\n"
+  for name, load in tally.loads { layout.fit([name, "{load.sent}", "{load.holds}"]) }
+
+  layout.add_row(edit text, headings, "Capacity")
   for name, load in tally.loads {
-    rows.push([name, "{load.sent}", "{load.holds}", show_limit(load)])
-  }
-
-  var widths = [0; 3]
-  for row in rows {
-    for i in 0..3 {
-      widths[i] = max(widths[i], min(row[i].char_count(), max_column_width))
-    }
-  }
-
-  var text = "\n"
-  for row in rows {
-    for i, width in widths { text.add("{row[i].pad_end(width)}  ") }
-    text.add("{row[3]}\n")
+    layout.add_row(edit text, [name, "{load.sent}", "{load.holds}"], show_limit(load))
   }
 
   text
@@ -106,7 +95,7 @@ fn show_rule(rule: Rule) -> Text {
   "line {rule.line}: {show_prefix(rule.prefix)} -> {rule.chute}"
 }
 
-fn conflicts(findings: Findings) -> List<Text> {
+fn show_conflicts(findings: Findings) -> List<Text> {
   findings.conflicting_rules.group_by(rule => copy rule.prefix).map((prefix, rules) => {
     sides = rules.map(rule => "{rule.chute} on line {rule.line}")
     "{show_prefix(prefix)} goes to {sides.join(", ")}"
@@ -122,7 +111,7 @@ fn show_reason(why: Reason) -> Text {
 }
 
 // Gives each rule that never wins, and why.
-fn unused_rules(findings: Findings) -> List<Text> {
+fn show_unused_rules(findings: Findings) -> List<Text> {
   reasons = reason.for_unused_rules(findings)
   List.filled_by(reasons.size, i => {
     "{show_rule(findings.unused_rules[i])} ({show_reason(reasons[i])})"
@@ -130,7 +119,7 @@ fn unused_rules(findings: Findings) -> List<Text> {
 }
 
 // The heading gives the number of entries, unless there's another `count`.
-fn section(title: Str, entries: [Text], count: i128? = none) -> Text {
+fn section<T: Shown>(title: Str, entries: [T], count: i128? = none) -> Text {
   if entries.is_empty() { return "" }
   "\n{title} ({count else entries.size}):\n" + entries.map(entry => "  {entry}\n").join("")
 }
@@ -179,10 +168,10 @@ pub fn render(findings: Findings, only: Area? = none) -> Text {
     + section("Overflow loops", findings.loops.map(show_loop))
     + section("Overflows to an unknown chute", unknown_overflows)
     + section("Invalid rules, which name an unknown chute", findings.invalid_rules.map(show_rule))
-    + section("Prefixes in conflict", conflicts(findings))
-    + section("Codes with no rule", findings.uncovered.map(code => code))
-    + section("Codes that only reach full chutes", findings.stranded.map(code => code))
-    + section("Rules that never win", unused_rules(findings))
+    + section("Prefixes in conflict", show_conflicts(findings))
+    + section("Codes with no rule", findings.uncovered)
+    + section("Codes that only reach full chutes", findings.stranded)
+    + section("Rules that never win", show_unused_rules(findings))
     + section("Forecast codes that aren't served", unserved)
     + (findings.tally.map(unplaced_section) else "")
     + if findings.is_fine() { "\nNo problems found.\n" } else { "\nThe plan has problems.\n" }
