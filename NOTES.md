@@ -56,8 +56,7 @@ None.
 - The words `chute`, `capacity`, `overflow` and `rule` may be in any case, and may be chutes' names.
 - Declaring a chute twice is a malformed line, even if the two agree. If they differ in case, the
   message gives the first one's name and line. A line that's malformed declares nothing.
-- A capacity or a count may have leading zeros. The limit of 1000000000 is on each line's count, and
-  there's none on what they add up to.
+- A capacity or a count may have leading zeros.
 - A forecast's line is split at its first comma, so `N1 9GU,1,200` has a bad count. Spaces of any
   kind may surround that comma.
 - The argument after `--only` is always its prefix, even if it begins with a hyphen, as a code may.
