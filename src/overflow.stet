@@ -149,7 +149,6 @@ fn unseen_chain(chutes: Chutes, edit seen: Set<Text>, start: Str) -> List<Text> 
   while not seen.has(at) {
     invariant is_chain(chutes, path) and comes_next(chutes, start, path, at)
     invariant every name: Text { seen.has(name) == ((old seen).has(name) or path.has(name)) }
-    invariant path.all_distinct(name => name) and every name in path { not (old seen).has(name) }
     invariant path.size == 0 or seen.has(start)
     decreases chutes.keys().count(name => not seen.has(name))
 
